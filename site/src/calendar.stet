@@ -1,0 +1,166 @@
+// A school calendar that branches. Each day has up to four stops, one in each lane, and routes lead
+// from one day's stops to the next day's. A *way* follows open routes from the first morning's
+// classroom to the last one's.
+
+pub const max_days = 10
+pub const lane_count = 4
+pub const classroom = 1
+
+const spot_count = max_days * lane_count
+
+pub type Day = Int where 0 <= it < max_days
+pub type Lane = Int where 0 <= it < lane_count
+pub type Length = Int where 2 <= it <= max_days
+
+pub data Spot { day: Day, lane: Lane }
+
+// A route always ends on the day after it starts, so no calendar can loop backward.
+pub data Route { from: Spot, to: Spot } where to.day == from.day + 1
+
+// A date is a stop where the exam might be held.
+pub type Cell = empty | stop | date
+pub type Link = missing | open | closed
+
+pub type Calendar {
+  pub readonly days: Length,
+  cells: [Cell; spot_count],
+  links: [Link; spot_count * lane_count],
+}
+
+// Makes a calendar with nothing on it.
+pub fn Calendar.new(days: Length) -> Calendar {
+  Calendar { days, cells: [Cell.empty; spot_count], links: [Link.missing; spot_count * lane_count] }
+}
+
+pub fn Spot.index(self) -> Int { @day * lane_count + @lane }
+
+fn link_index(day: Day, from: Lane, to: Lane) -> Int { (day * lane_count + from) * lane_count + to }
+
+pub fn Calendar.first_spot(self) -> Spot { Spot { day: 0, lane: classroom } }
+pub fn Calendar.last_spot(self) -> Spot { Spot { day: @days - 1, lane: classroom } }
+
+pub fn Calendar.cell(self, spot: Spot) -> Cell { @cells[spot.index()] }
+
+pub fn Calendar.link(self, route: Route) -> Link {
+  @links[link_index(route.from.day, route.from.lane, route.to.lane)]
+}
+
+pub fn Calendar.is_open(self, day: Day, from: Lane, to: Lane) -> Bool {
+  @links[link_index(day, from, to)] == :open
+}
+
+pub fn Calendar.set_cell(edit self, spot: Spot, cell: Cell) { @cells[spot.index()] = cell }
+
+pub fn Calendar.set_link(edit self, route: Route, link: Link) {
+  @links[link_index(route.from.day, route.from.lane, route.to.lane)] = link
+}
+
+// Lists every spot, used or not, from the first day to the last.
+pub fn Calendar.spots(self) -> List<Spot> {
+  claim every spot: Spot { result.has(spot) == (spot.day < @days) }
+
+  var spots = List<Spot>()
+  for day in 0..@days {
+    for lane in 0..lane_count { spots.push(Spot { day, lane }) }
+  }
+
+  spots
+}
+
+// Lists the routes, open or closed, from the first day to the last.
+pub fn Calendar.routes(self) -> List<Route> {
+  var routes = List<Route>()
+  for day in 0..@days - 1 {
+    for from in 0..lane_count {
+      for to in 0..lane_count {
+        if @links[link_index(day, from, to)] == :missing { continue }
+        routes.push(Route { from: Spot { day, lane: from }, to: Spot { day: day + 1, lane: to } })
+      }
+    }
+  }
+
+  routes
+}
+
+// This defines getting from one spot to another: you're there already, or an open route takes you
+// to a spot from which you can get there.
+pub spec fn reaches(calendar: Calendar, from: Spot, to: Spot) -> Bool {
+  decreases max_days - from.day
+
+  if from.day >= to.day { return from == to }
+  any lane in 0..lane_count {
+    calendar.is_open(from.day, from.lane, lane)
+      and reaches(calendar, Spot { day: from.day + 1, lane }, to)
+  }
+}
+
+pub fn Calendar.can_reach(self, from: Spot, to: Spot) -> Bool {
+  claim result == reaches(self, from, to)
+
+  if from.day >= to.day { return from == to }
+
+  // Working backward, these are the day's lanes from which `to` can be reached.
+  var leads_there = [false; lane_count]
+  leads_there[to.lane] = true
+  for day in reverse from.day..to.day {
+    invariant every lane: Lane { leads_there[lane] == reaches(self, Spot { day, lane }, to) }
+
+    leads_there = @lanes_leading_to(day, leads_there)
+  }
+
+  leads_there[from.lane]
+}
+
+// Finds the lanes on `day` that have an open route to one of the next day's `targets`.
+fn Calendar.lanes_leading_to(self, day: Day, targets: [Bool; lane_count]) -> [Bool; lane_count] {
+  claim every lane: Lane {
+    result[lane] == any next in 0..lane_count { targets[next] and @is_open(day, lane, next) }
+  }
+
+  var lanes = [false; lane_count]
+  for lane in 0..lane_count {
+    for next in 0..lane_count {
+      if targets[next] and @is_open(day, lane, next) { lanes[lane] = true }
+    }
+  }
+
+  lanes
+}
+
+// Says whether `later` comes after `spot`, which takes open routes and not just a later day.
+pub fn Calendar.leads_to(self, spot: Spot, later: Spot) -> Bool {
+  claim result == (spot != later and reaches(self, spot, later))
+
+  // The calendar never loops backward.
+  claim if result { spot.day < later.day }
+
+  spot != later and @can_reach(spot, later)
+}
+
+pub fn Calendar.has_a_way(self) -> Bool { @can_reach(@first_spot(), @last_spot()) }
+
+pub fn Calendar.is_on_a_way(self, spot: Spot) -> Bool {
+  @can_reach(@first_spot(), spot) and @can_reach(spot, @last_spot())
+}
+
+pub fn Calendar.is_in_use(self, route: Route) -> Bool {
+  @link(route) == :open
+    and @can_reach(@first_spot(), route.from)
+    and @can_reach(route.to, @last_spot())
+}
+
+// The exam can only be held on a date that some way passes through.
+pub fn Calendar.is_possible(self, spot: Spot) -> Bool {
+  @cell(spot) == :date and @is_on_a_way(spot)
+}
+
+pub fn Calendar.possible_dates(self) -> List<Spot> {
+  claim every spot: Spot { result.has(spot) == @is_possible(spot) }
+
+  @spots().filter(spot => @is_possible(spot))
+}
+
+// Lists the dates that no way passes through any more.
+pub fn Calendar.cut_off_dates(self) -> List<Spot> {
+  @spots().filter(spot => @cell(spot) == :date and not @is_on_a_way(spot))
+}
