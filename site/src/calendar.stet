@@ -6,7 +6,7 @@ pub const max_days = 10
 pub const lane_count = 4
 pub const classroom = 1
 
-const spot_count = max_days * lane_count
+pub const spot_count = max_days * lane_count
 
 pub type Day = Int where 0 <= it < max_days
 pub type Lane = Int where 0 <= it < lane_count
