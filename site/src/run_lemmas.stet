@@ -108,7 +108,7 @@ proof fn onward_is_best(calendar: Calendar, spot: Spot, lanes: Int) {
   if lanes > 0 { onward_is_best(calendar, spot, lanes - 1) }
 }
 
-proof fn joins_up(calendar: Calendar, from: Spot, via: Spot, to: Spot) {
+pub proof fn joins_up(calendar: Calendar, from: Spot, via: Spot, to: Spot) {
   claim if reaches(calendar, from, via) and reaches(calendar, via, to) {
     reaches(calendar, from, to)
   }

@@ -1,0 +1,168 @@
+// The fight over the calendar. The teacher and the class take turns, and the teacher wins if a date
+// survives the class's argument once the turns have run out.
+import ./argument { stands }
+import ./calendar { Calendar, Route, Spot, lane_count }
+import ./run_lemmas { any_survives_by_run, joins_up }
+import ./runs
+
+pub type Side = teacher | class
+pub type Move = add_date(Spot) | add_fork(Spot) | close(Route) | buy_step | pass
+
+pub type Refusal =
+  | game_over
+  | not_your_turn
+  | no_dates_left
+  | no_steps_for_sale
+  | not_a_free_stop
+  | already_a_stop
+  | out_of_reach
+  | unused_route
+  | last_way
+
+pub type Game {
+  pub readonly calendar: Calendar,
+  pub readonly steps: Size,
+  pub readonly steps_for_sale: Size,
+  pub readonly dates_left: Size,
+  pub readonly turns_left: Size,
+}
+  // Whatever the class closes, it still has to get through the term.
+  claim @calendar.has_a_way()
+
+pub fn Game.new(calendar: Calendar, rounds: u8, dates: u8, steps: u8, steps_for_sale: u8) -> Game {
+  require calendar.has_a_way()
+
+  Game { calendar, steps, steps_for_sale, dates_left: dates, turns_left: 2 * Int(rounds) }
+}
+
+pub fn Game.is_over(self) -> Bool { @turns_left == 0 }
+
+// The teacher opens each round, so the class always has the last word.
+pub fn Game.mover(self) -> Side {
+  if @turns_left % 2 == 0 { :teacher } else { :class }
+}
+
+table may_play(side: Side, move: Move) -> Bool {
+  _        | :pass                        => true
+  :teacher | :add_date(_) or :add_fork(_) => true
+  :class   | :close(_) or :buy_step       => true
+  _        | _                            => false
+}
+
+// Says by how many dates the longest run outlasts the steps that the class really has.
+pub fn Game.lead(self) -> Int {
+  claim (result > 0) == any date: Spot { stands(@calendar, date, @steps) }
+
+  proof any_survives_by_run(@calendar, @steps)
+  runs.longest(@calendar) - @steps
+}
+
+// Says who wins if the argument is held now.
+pub fn Game.leader(self) -> Side {
+  claim (result == :teacher) == any date: Spot { stands(@calendar, date, @steps) }
+
+  if @lead() > 0 { :teacher } else { :class }
+}
+
+// Gives the game after a move, or fails with a Refusal.
+pub fn Game.after(self, move: Move) -> Game {
+  claim if succeeds { result.turns_left == @turns_left - 1 }
+
+  // Nobody is ever stuck without a move.
+  claim if move == :pass and not @is_over() { succeeds }
+
+  // The class gains steps only by buying them, one at a time, on its own turn.
+  claim if succeeds {
+    result.steps == @steps + (if move == :buy_step { 1 } else { 0 })
+  }
+
+  claim if succeeds {
+    result.steps + result.steps_for_sale == @steps + @steps_for_sale
+  }
+
+  claim if succeeds and @mover() == :teacher { result.steps == @steps }
+
+  // No move rubs a date out, and only the teacher adds one, at the chosen stop.
+  claim if succeeds {
+    every spot: Spot {
+      (result.calendar.cell(spot) == :date)
+        == (@calendar.cell(spot) == :date or @mover() == :teacher and move == :add_date(spot))
+    }
+  }
+
+  if @is_over() { fail Refusal.game_over }
+  if not may_play(@mover(), move) { fail Refusal.not_your_turn }
+  turns_left = @turns_left - 1
+  match move {
+    :add_date(spot) => {
+      if @dates_left == 0 { fail Refusal.no_dates_left }
+      Game { ..self, turns_left, calendar: with_date(@calendar, spot), dates_left: @dates_left - 1 }
+    }
+    :add_fork(spot) => Game { ..self, turns_left, calendar: with_fork(@calendar, spot) }
+    :close(route) => Game { ..self, turns_left, calendar: without(@calendar, route) }
+    :buy_step => {
+      if @steps_for_sale == 0 { fail Refusal.no_steps_for_sale }
+      Game { ..self, turns_left, steps: @steps + 1, steps_for_sale: @steps_for_sale - 1 }
+    }
+    :pass => Game { ..self, turns_left }
+  }
+}
+
+pub fn Game.refusal(self, move: Move) -> Refusal? {
+  _ = @after(move) catch refusal { return refusal }
+  none
+}
+
+// Lists what the side to move could try, some of which may be refused.
+pub fn Game.tries(self) -> List<Move> {
+  var moves = List<Move>()
+  if @mover() == :class {
+    moves.push(:buy_step)
+    for route in @calendar.routes() {
+      if @calendar.link(route) == :open { moves.push(:close(route)) }
+    }
+  } else {
+    for spot in @calendar.spots() {
+      match @calendar.cell(spot) {
+        :stop => moves.push(:add_date(spot))
+        :empty => moves.push(:add_fork(spot))
+        :date => {}
+      }
+    }
+  }
+
+  moves.push(:pass)
+  moves
+}
+
+fn with_date(take calendar: Calendar, spot: Spot) -> Calendar {
+  if calendar.cell(spot) != :stop { fail Refusal.not_a_free_stop }
+  calendar.set_cell(spot, :date)
+  if not calendar.is_on_a_way(spot) { fail Refusal.out_of_reach }
+  proof joins_up(calendar, calendar.first_spot(), spot, calendar.last_spot())
+  calendar
+}
+
+// A fork is a new stop, which is joined to every stop beside it on the days before and after.
+fn with_fork(take calendar: Calendar, spot: Spot) -> Calendar {
+  if calendar.cell(spot) != :empty { fail Refusal.already_a_stop }
+  if spot.day == 0 or spot.day >= calendar.days - 1 { fail Refusal.out_of_reach }
+  calendar.set_cell(spot, :stop)
+  for lane in max(spot.lane - 1, 0)..min(spot.lane + 2, lane_count) {
+    from = Spot { day: spot.day - 1, lane }
+    to = Spot { day: spot.day + 1, lane }
+    if calendar.cell(from) != :empty { calendar.set_link(Route { from, to: spot }, :open) }
+    if calendar.cell(to) != :empty { calendar.set_link(Route { from: spot, to }, :open) }
+  }
+
+  if not calendar.is_on_a_way(spot) { fail Refusal.out_of_reach }
+  proof joins_up(calendar, calendar.first_spot(), spot, calendar.last_spot())
+  calendar
+}
+
+fn without(take calendar: Calendar, route: Route) -> Calendar {
+  if not calendar.is_in_use(route) { fail Refusal.unused_route }
+  calendar.set_link(route, :closed)
+  if not calendar.has_a_way() { fail Refusal.last_way }
+  calendar
+}
