@@ -69,6 +69,10 @@ pub fn Calendar.spots(self) -> List<Spot> {
 
 // Lists the routes, open or closed, from the first day to the last.
 pub fn Calendar.routes(self) -> List<Route> {
+  claim every route: Route {
+    result.has(route) == (route.to.day < @days and @link(route) != :missing)
+  }
+
   var routes = List<Route>()
   for day in 0..@days - 1 {
     for from in 0..lane_count {

@@ -8,6 +8,15 @@ import ./runs
 pub type Side = teacher | class
 pub type Move = add_date(Spot) | add_fork(Spot) | close(Route) | buy_step | pass
 
+pub fn Side.rival(self) -> Side {
+  if self == :teacher { :class } else { :teacher }
+}
+
+// Turns a gain for the teacher into this side's gain, since what helps one hurts the other.
+pub fn Side.gain(self, teachers_gain: Int) -> Int {
+  if self == :teacher { teachers_gain } else { -teachers_gain }
+}
+
 pub type Refusal =
   | game_over
   | not_your_turn
@@ -113,26 +122,28 @@ pub fn Game.refusal(self, move: Move) -> Refusal? {
   none
 }
 
+// This is `after` for a caller that doesn't care why a move is refused.
+pub fn Game.try_after(self, move: Move) -> Game? {
+  @after(move) catch _ { return none }
+}
+
 // Lists what the side to move could try, some of which may be refused.
 pub fn Game.tries(self) -> List<Move> {
-  var moves = List<Move>()
-  if @mover() == :class {
-    moves.push(:buy_step)
-    for route in @calendar.routes() {
-      if @calendar.link(route) == :open { moves.push(:close(route)) }
-    }
-  } else {
-    for spot in @calendar.spots() {
-      match @calendar.cell(spot) {
-        :stop => moves.push(:add_date(spot))
-        :empty => moves.push(:add_fork(spot))
-        :date => {}
-      }
-    }
+  claim every move: Move {
+    if @try_after(move) is not none { result.has(move) }
   }
 
-  moves.push(:pass)
-  moves
+  if @mover() == :class {
+    open = @calendar.routes().filter(route => @calendar.link(route) == :open)
+    return [Move.buy_step] + open.map(route => Move.close(route)) + [Move.pass]
+  }
+
+  spots = @calendar.spots().filter(spot => @calendar.cell(spot) != :date)
+  spots.map(spot => if @calendar.cell(spot) == :stop {
+    Move.add_date(spot)
+  } else {
+    Move.add_fork(spot)
+  }) + [Move.pass]
 }
 
 fn with_date(take calendar: Calendar, spot: Spot) -> Calendar {
