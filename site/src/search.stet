@@ -61,6 +61,7 @@ pub fn Solver.first_win(edit self, game: Game, choices: [Option]) -> Move? {
     none => every option in choices { rightful_winner(option.game) != game.mover() }
   }
 
+  claim terminates
   decreases (game.turns_left, 0)
 
   for at, option in choices {

@@ -1,0 +1,63 @@
+// Makes up new terms, and has the solver balance each one as finely as those in terms.stet.
+import random { Rng }
+import ./calendar { Calendar, classroom, lane_count }
+import ./runs
+import ./search { Solver }
+import ./sketch
+import ./terms { Term }
+
+const days = 8
+const ways = 3
+
+export fn make_term(seed: u32) -> Term {
+  var rng = random.new(seed)
+
+  // allow(may-not-terminate): Many random drawings are good ones, so one soon turns up.
+  loop {
+    drawing = List.filled_by(ways, _ => wander(edit rng)).join(" ")
+    if is_worth_playing(sketch.draw(drawing)) and balanced(drawing) is some(term) { return term }
+  }
+}
+
+// Writes one way from the first classroom to the last, which drifts by a lane at a time.
+fn wander(edit rng: Rng) -> Text {
+  var way = "", lane = classroom
+  for day in 0..days {
+    letters = if rng.chance(0.3) { "TCEA" } else { "tcea" }
+    way.push(letters[lane])
+    room = max(days - 2 - day, 0)
+    lane = (lane + rng.between(-1, 1)).clamp(
+      max(classroom - room, 0),
+      min(classroom + room, lane_count - 1),
+    )
+  }
+
+  way
+}
+
+// A term is dull if the ways hardly part, or if it has too few dates to argue about.
+fn is_worth_playing(calendar: Calendar) -> Bool {
+  calendar.spots().count(spot => calendar.cell(spot) != :empty) >= 2 * days
+    and 3 <= runs.longest(calendar) <= 5
+}
+
+// Gives the class the most steps that the teacher can still beat, if that's at least one.
+fn balanced(drawing: Str) -> Term? {
+  var solver = Solver(), best: Term? = none
+  for steps in 1..=days {
+    term = Term {
+      title: "Pop Quiz",
+      moral: "Nobody has seen this calendar before.",
+      sketch: drawing,
+      rounds: 3,
+      dates: 1,
+      steps: u8(steps),
+      steps_for_sale: 1,
+    }
+
+    if solver.winner(term.start(:teacher)) == :class { break }
+    best = term
+  }
+
+  best
+}

@@ -1,0 +1,77 @@
+// The calendars to play on. Each is on a knife's edge: the teacher can force a win if the class
+// starts with `steps`, and the class can if it starts with one more.
+import ./game { Game, Side }
+import ./sketch
+
+pub data Term {
+  title: Text,
+  moral: Text,
+  sketch: Text,
+  rounds: u8,
+  dates: u8,
+  steps: u8,
+  steps_for_sale: u8,
+}
+
+pub const all: List<Term> = [
+  Term {
+    title: "The First Week",
+    moral: "A date that the class can't go round is worth two that it can.",
+    sketch: "cTTcC cEeEC cEaEC",
+    rounds: 2,
+    dates: 1,
+    steps: 2,
+    steps_for_sale: 1,
+  },
+  Term {
+    title: "Permission Slips",
+    moral: "One fork can turn two short runs into a long one.",
+    sketch: "ceEEcc cTTtTc ceaaec",
+    rounds: 2,
+    dates: 1,
+    steps: 1,
+    steps_for_sale: 1,
+  },
+  Term {
+    title: "The Pottery Plot",
+    moral: "Every route that's closed leaves fewer that can be.",
+    sketch: "cTTccCC cCTTcTC ceaAaeC cTTTtTC",
+    rounds: 3,
+    dates: 1,
+    steps: 2,
+    steps_for_sale: 1,
+  },
+  Term {
+    title: "Parallel Lives",
+    moral: "There are three separate branches, with room to build between them.",
+    sketch: "ceeEeEeC ccTtTtTC cceaaaeC",
+    rounds: 3,
+    dates: 1,
+    steps: 2,
+    steps_for_sale: 1,
+  },
+  Term {
+    title: "The Logic Club",
+    moral: "This class has saved up, and can buy two more steps.",
+    sketch: "cTtCcCcCC cEeaAaaeC cEeeceeeC",
+    rounds: 3,
+    dates: 1,
+    steps: 2,
+    steps_for_sale: 2,
+  },
+  Term {
+    title: "Finals Fortnight",
+    moral: "There are ten days and four rounds, and no move to spare.",
+    sketch: "CEEaaaaaec CEECEctTcc CTtCtttTtc",
+    rounds: 4,
+    dates: 2,
+    steps: 3,
+    steps_for_sale: 2,
+  },
+]
+
+// Sets the term up so that `favored` can win it.
+pub fn Term.start(self, favored: Side) -> Game {
+  steps = if favored == :class { @steps + 1 } else { @steps }
+  Game(sketch.draw(@sketch), @rounds, @dates, steps, @steps_for_sale)
+}
