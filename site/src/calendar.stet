@@ -67,6 +67,8 @@ pub fn Calendar.spots(self) -> List<Spot> {
   spots
 }
 
+pub fn Calendar.stops(self) -> List<Spot> { @spots().filter(spot => @cell(spot) != :empty) }
+
 // Lists the routes, open or closed, from the first day to the last.
 pub fn Calendar.routes(self) -> List<Route> {
   claim every route: Route {

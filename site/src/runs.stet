@@ -2,7 +2,7 @@
 // run, so a date survives just when the longest run that starts at it has more dates than the class
 // has steps. That's far quicker to work out than the argument, so the opponent and the numbers on
 // the board use it. run_lemmas.stet proves that the two agree.
-import ./calendar { Calendar, Spot, lane_count, max_days, spot_count }
+import ./calendar { Calendar, Route, Spot, lane_count, max_days, spot_count }
 
 pub const dead_end = -1
 
@@ -66,4 +66,18 @@ pub fn longest(calendar: Calendar) -> Int {
   claim result == run_from(calendar, calendar.first_spot())
 
   from_each_spot(calendar)[calendar.first_spot().index()]
+}
+
+// Lists the routes of every way that has the most dates.
+pub fn longest_routes(calendar: Calendar) -> List<Route> {
+  runs = from_each_spot(calendar)
+  var found = List<Route>()
+  for route in calendar.routes() {
+    (from, to) = (route.from, route.to)
+    is_joined = from == calendar.first_spot() or found.any(earlier => earlier.to == from)
+    loses_nothing = runs[from.index()] == dates_at(calendar, from) + runs[to.index()]
+    if is_joined and loses_nothing and calendar.is_in_use(route) { found.push(route) }
+  }
+
+  found
 }

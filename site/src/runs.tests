@@ -13,3 +13,11 @@ test "the longest run matches a list of every way" (seed: u32) {
   counts = every_way(calendar).map(way => way.count(spot => calendar.cell(spot) == :date))
   expect longest(calendar) == (counts.max() else dead_end)
 }
+
+test "the longest routes are those of the ways with the most dates" (seed: u32) {
+  calendar = tangle(seed)
+  most = longest(calendar)
+  best = every_way(calendar).filter(way => way.count(spot => calendar.cell(spot) == :date) == most)
+  expect longest_routes(calendar)
+    == calendar.routes().filter(route => best.any(way => way.has(route.from) and way.has(route.to)))
+}

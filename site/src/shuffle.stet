@@ -37,8 +37,7 @@ fn wander(edit rng: Rng) -> Text {
 
 // A term is dull if the ways hardly part, or if it has too few dates to argue about.
 fn is_worth_playing(calendar: Calendar) -> Bool {
-  calendar.spots().count(spot => calendar.cell(spot) != :empty) >= 2 * days
-    and 3 <= runs.longest(calendar) <= 5
+  calendar.stops().size >= 2 * days and 3 <= runs.longest(calendar) <= 5
 }
 
 // Gives the class the most steps that the teacher can still beat, if that's at least one.

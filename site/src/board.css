@@ -1,0 +1,44 @@
+.board { display: block; width: 100%; user-select: none }
+.board text { text-anchor: middle; dominant-baseline: central }
+
+.lane-0 { --lane: #a9e3a0 }
+.lane-1 { --lane: #f1f0e4 }
+.lane-2 { --lane: #f7b6cf }
+.lane-3 { --lane: #a5d8f3 }
+
+.lane rect { fill: var(--lane); opacity: 0.035 }
+.lane:nth-of-type(odd) rect { opacity: 0.07 }
+.lane text { fill: var(--lane); font-size: 11.5px; font-weight: 700; letter-spacing: 0.06em; text-transform: uppercase; opacity: 0.85 }
+
+.rule { stroke: var(--chalk); opacity: 0.1 }
+.rule.weekend { stroke-width: 3; opacity: 0.25 }
+.day { fill: var(--chalk); font: italic 19px var(--font-heading) }
+.day.small { font-size: 12.5px }
+
+.route { fill: none; stroke: #8fa69d; stroke-width: 2.5; stroke-linecap: round; transition: stroke 0.3s, stroke-width 0.3s }
+.route-longest { stroke: var(--chalk); stroke-width: 5 }
+.route-unused { stroke: #5b756c; stroke-dasharray: 2 7 }
+.route-closed { stroke: #d9705f; stroke-dasharray: 2 7 }
+
+.no-entry circle { fill: var(--red); stroke: var(--slate); stroke-width: 2; animation: pop 0.4s }
+.no-entry path { stroke: white; stroke-width: 3.5; stroke-linecap: round }
+
+.stop-card { color: var(--lane); animation: pop 0.4s; transition: opacity 0.3s }
+.paper { fill: #24423b; stroke: var(--lane); stroke-width: 1.5; transition: fill 0.3s, stroke 0.3s }
+.name { fill: currentColor; font-size: 13.5px; font-weight: 600 }
+
+.is-doomed, .is-safe, .is-cut_off { color: var(--ink) }
+.is-doomed .paper, .is-cut_off .paper { fill: var(--paper); stroke: var(--paper) }
+.is-safe .paper { fill: var(--gold); stroke: #ffe9a8; filter: drop-shadow(0 0 7px #ffcf4d88) }
+.is-unused, .is-cut_off { opacity: 0.38 }
+.is-unused .paper { stroke-dasharray: 4 4 }
+
+.step-number circle { fill: var(--ink); stroke: var(--paper); stroke-width: 2 }
+.step-number text { fill: var(--paper); font-size: 15px; font-weight: 700 }
+.is-safe .step-number circle { stroke: var(--gold) }
+.is-safe .step-number text { fill: var(--gold) }
+
+@keyframes pop {
+  from { scale: 0.4; opacity: 0 }
+  60% { scale: 1.12 }
+}

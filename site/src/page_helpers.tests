@@ -1,0 +1,15 @@
+import test_tabs { BrowserTab, css }
+
+// Reads the names on the cards that have this look, such as "safe".
+pub fn cards(tab: BrowserTab, look: Str) -> List<Text> { tab.texts(css(".is-{look} .name")) }
+
+// Reads each date that has a number, as in "Zoo 4".
+pub fn numbers(tab: BrowserTab) -> List<Text> {
+  names = tab.texts(css(".stop-card:has(.step-number) .name"))
+  steps = tab.texts(css(".step-number"))
+  List.filled_by(names.size, i => "{names[i]} {steps[i]}")
+}
+
+pub fn has_route(tab: BrowserTab, name: Str, look: Str) -> Bool {
+  tab.count(css(".route-{look}[data-route='{name}']")) == 1
+}
