@@ -46,3 +46,21 @@
   border-radius: 12px;
   box-shadow: inset 0 0 24px #0007, 0 6px 18px #0003;
 }
+
+.desk {
+  display: flex;
+  flex-wrap: wrap;
+  align-items: center;
+  gap: 0.5rem 1.25rem;
+  min-height: 6.25rem;
+  margin-top: 0.875rem;
+  padding: 0.625rem 1.125rem;
+  background: var(--card);
+  border-radius: 12px;
+  box-shadow: 0 1px 4px #0002;
+}
+
+.desk .caption { flex: 1 1 16rem }
+.desk h3 { margin: 0; font-size: 1.25rem }
+.desk p { margin: 0.125rem 0 0; font-size: 0.95rem; line-height: 1.35 }
+.desk .buttons { display: flex; flex-wrap: wrap; gap: 0.375rem }

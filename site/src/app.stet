@@ -2,11 +2,11 @@ import widgets/tooltips
 import ./board { Board }
 import ./layout { Layout }
 import ./scene
-import ./terms
+import ./targets { Targets }
+import ./desk { Desk }
+import ./play
 
 view Page() {
-  live game = terms.all[0].start(:teacher)
-
   <div class="school">
     <header class="masthead">
       <hgroup>
@@ -15,13 +15,19 @@ view Page() {
       </hgroup>
     </header>
     <main>
-      <section class="blackboard">
-        <Board
-          shown={scene.forecast(@game.calendar, @game.steps)}
-          layout={Layout { days: @game.calendar.days, is_tall: false }}
-        />
-      </section>
+      <Blackboard/>
+      <Desk/>
     </main>
     <tooltips.Tooltips/>
   </div>
+}
+
+view Blackboard() {
+  live grid = Layout { days: play.current.calendar.days, is_tall: false }
+
+  <section class="blackboard">
+    <Board shown={scene.forecast(play.previewed.calendar, play.previewed.steps)} grid={@grid}>
+      if play.is_persons_turn { <Targets position={play.current} grid={@grid}/> }
+    </Board>
+  </section>
 }

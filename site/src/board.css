@@ -1,4 +1,4 @@
-.board { display: block; width: 100%; user-select: none }
+.board { display: block; width: 100%; user-select: none; outline: none }
 .board text { text-anchor: middle; dominant-baseline: central }
 
 .lane-0 { --lane: #a9e3a0 }

@@ -4,48 +4,56 @@ import ./calendar { Spot, lane_count }
 import ./layout { Layout, card_height, card_width }
 import ./names
 import ./scene { Card, Scene }
+import ./wording { route_name }
 
-pub view Board(shown: Scene, layout: Layout) {
+pub view Board(shown: Scene, grid: Layout, children: view()) {
   live routes = shown.lines.map(line => line.route)
 
-  <svg class="board" viewBox="0 0 {layout.size().text()}" role="group" aria-label="The calendar">
-    <Grid layout={layout}/>
+  <svg
+    class="board"
+    viewBox="0 0 {grid.size().text()}"
+    role="group"
+    tabindex="-1"
+    aria-label="The calendar"
+  >
+    <Grid grid={grid}/>
     for line in shown.lines {
       <path
         class="route route-{line.look.name}"
-        data-route="{names.name(line.route.from)} to {names.name(line.route.to)}"
-        d={layout.path(line.route)}
+        data-route={route_name(line.route)}
+        d={grid.path(line.route)}
       />
     }
     for line in shown.lines {
       if line.look == :closed {
-        <g class="no-entry" transform="translate({layout.handle(line.route, @routes).text()})">
+        <g class="no-entry" transform="translate({grid.handle(line.route, @routes).text()})">
           <circle r="10"/>
           <path d="M -5 0 H 5"/>
         </g>
       }
     }
     for card in shown.cards {
-      <g transform="translate({layout.center(card.spot).text()})"><StopCard card={card}/></g>
+      <g transform="translate({grid.center(card.spot).text()})"><StopCard card={card}/></g>
     }
+    children()
   </svg>
 }
 
-view Grid(layout: Layout) {
+view Grid(grid: Layout) {
   for lane in 0..lane_count {
-    area = layout.lane_area(lane)
-    label = layout.lane_label(lane)
+    area = grid.lane_area(lane)
+    label = grid.lane_label(lane)
     <g class="lane lane-{lane}">
       <rect x={area.corner.x} y={area.corner.y} width={area.size.x} height={area.size.y}/>
       <text x={label.x} y={label.y}>{names.lanes[lane]}</text>
     </g>
   }
-  for day in 0..layout.days {
-    label = layout.day_label(day)
+  for day in 0..grid.days {
+    label = grid.day_label(day)
     if day > 0 {
-      <path class="rule" class.weekend={day == 5} d={layout.rule(day)}/>
+      <path class="rule" class.weekend={day == 5} d={grid.rule(day)}/>
     }
-    <text class="day" class.small={layout.is_tall} x={label.x} y={label.y}>
+    <text class="day" class.small={grid.is_tall} x={label.x} y={label.y}>
       {names.day_name(day)}
     </text>
   }

@@ -14,7 +14,7 @@ pub table Skill | label: Str | habit: Str {
 }
 
 // Lists the dates that are worth something, which are those that outlast the class's steps.
-fn safe_dates(game: Game) -> List<Spot> {
+pub fn safe_dates(game: Game) -> List<Spot> {
   claim every date: Spot { result.has(date) == stands(game.calendar, date, game.steps) }
 
   prove every date: Spot {

@@ -13,3 +13,5 @@ pub fn numbers(tab: BrowserTab) -> List<Text> {
 pub fn has_route(tab: BrowserTab, name: Str, look: Str) -> Bool {
   tab.count(css(".route-{look}[data-route='{name}']")) == 1
 }
+
+pub fn caption(tab: BrowserTab) -> List<Text> { tab.texts(css(".caption > *")) }

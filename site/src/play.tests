@@ -1,0 +1,62 @@
+import test_tabs { BrowserTab, css, open_tab }
+import ./page_helpers { caption, cards, has_route, numbers }
+
+with test_tabs
+
+fn open_for_two() -> BrowserTab { open_tab("/") }
+
+test "pointing at a move previews it, and pointing away puts the board back" {
+  tab = open_for_two()
+  before = numbers(tab)
+  tab.hover("Put a date on Poetry (Thu 4)")
+  expect numbers(tab) == ["Zoo 4", "Drama 3", "Museum 3", "Poetry 2", "Band 2", "Physics 1"]
+  expect caption(tab)[1]
+    == "The longest run would go from 3 to 4 dates. Against 2 steps, 3 dates would survive."
+  expect has_route(tab, "Math to Zoo", "longest") and has_route(tab, "Math to Drama", "open")
+  tab.hover(css("h1"))
+  expect numbers(tab) == before
+  expect caption(tab)[0] == "Your move, Teacher"
+}
+
+test "a fork adds a stop and its routes, and the class can cut a branch off" {
+  tab = open_for_two()
+  tab.click("Fork through Biology (Wed 3)")
+  expect tab.count(css(".route")) == 14
+  expect has_route(tab, "Zoo to Biology", "longest")
+  tab.click("Close Math to Zoo")
+  expect cards(tab, "cut_off") == ["Zoo", "Museum"]
+  expect has_route(tab, "Math to Zoo", "closed") and has_route(tab, "Zoo to Biology", "unused")
+  expect numbers(tab) == ["Drama 3", "Band 2", "Physics 1"]
+}
+
+test "a refused move says why, and doesn't use up the turn" {
+  tab = open_for_two()
+  tab.click("Put a date on Pottery (Wed 3)")
+  tab.click("Close Math to Zoo")
+  tab.click("Put a date on Math (Mon 1)")
+  expect caption(tab)[1] == "You have no dates left, but you can still add a fork."
+  tab.click("Pass")
+  tab.click("Close Math to Drama")
+  expect caption(tab)[1] == "Every way through the term needs that route, so it has to stay open."
+  expect tab.count(css(".route-closed")) == 1
+  expect tab.is_enabled("Buy a step")
+}
+
+test "a step that's bought turns dates from gold to white, and can be taken back" {
+  tab = open_for_two()
+  expect tab.is_disabled("Take back")
+  tab.click("Pass")
+  tab.click("Buy a step")
+  expect cards(tab, "safe").is_empty()
+  tab.click("Take back")
+  expect cards(tab, "safe") == ["Zoo", "Drama"]
+  expect caption(tab)[0] == "Your move, Class"
+}
+
+test "a move can be made from the keyboard" {
+  tab = open_for_two()
+  tab.press_in("Put a date on Math (Mon 1)", "enter")
+  expect numbers(tab)[0] == "Math 4"
+  tab.press_in("Close Math to Zoo", "space")
+  expect cards(tab, "cut_off") == ["Zoo", "Museum"]
+}

@@ -1,0 +1,77 @@
+// The buttons that lie over the board, one for each move that can be made there.
+import icons { Icon }
+import ./board { Outline }
+import ./game { Game, Move }
+import ./layout { Layout, Point, card_height, card_width }
+import ./play
+import ./wording
+
+pub view Targets(position: Game, grid: Layout) {
+  live routes = position.calendar.routes()
+  live offered = position.tries().filter(move => is_offered(position, move))
+
+  for move in @offered key wording.command(move) {
+    is_allowed = position.refusal(move) is none
+    match move {
+      :add_date(spot) => <Target move={move} at={grid.center(spot)} is_allowed={is_allowed}>
+        <Outline class="reach"/>
+        if is_allowed { <Pin/> }
+      </Target>
+      :add_fork(spot) => <Target move={move} at={grid.center(spot)} is_allowed={is_allowed}>
+        <Outline class="reach gap"/>
+        <Icon class="fork" name={icons.split} x="-10" y="-10" width="20" height="20"/>
+      </Target>
+      :close(route) => <Target move={move} at={grid.handle(route, @routes)} is_allowed={is_allowed}>
+        <circle class="reach" r="19"/>
+        <circle class="knob" r="12.5"/>
+        <Icon
+          class="tool"
+          name={if is_allowed { icons.scissors } else { icons.lock }}
+          x="-7.5"
+          y="-7.5"
+          width="15"
+          height="15"
+        />
+      </Target>
+      else => {}
+    }
+  }
+}
+
+// A move that someone might expect to work gets a button even if it's refused, to say why.
+fn is_offered(position: Game, move: Move) -> Bool {
+  match move {
+    :add_date(spot) => position.calendar.is_on_a_way(spot)
+    :add_fork(_) => position.refusal(move) is none
+    :close(route) => position.calendar.is_in_use(route)
+    else => false
+  }
+}
+
+view Target(move: Move, at: Point, is_allowed: Bool, children: view()) {
+  <g
+    class="target"
+    class.refused={not is_allowed}
+    class.considered={play.considered == move}
+    transform="translate({at.text()})"
+    role="button"
+    tabindex="0"
+    aria-label={wording.command(move)}
+    on.pointerenter={play.consider(move)}
+    on.pointerleave={play.stop_considering(move)}
+    on.focus={play.consider(move)}
+    on.blur={play.stop_considering(move)}
+    on.click={play.make(move)}
+    on.keydown.enter={play.make(move)}
+    on.keydown.space.prevent={play.make(move)}
+  >
+    children()
+  </g>
+}
+
+view Pin() {
+  <g class="pin" transform="translate({card_width / 2.0 - 4.0} {4.0 - card_height / 2.0})">
+    <circle class="knob" r="11"/>
+    <path d="M -5 0 H 5 M 0 -5 V 5"/>
+  </g>
+}
