@@ -64,3 +64,11 @@
 .desk h3 { margin: 0; font-size: 1.25rem }
 .desk p { margin: 0.125rem 0 0; font-size: 0.95rem; line-height: 1.35 }
 .desk .buttons { display: flex; flex-wrap: wrap; gap: 0.375rem }
+.desk .hinted { outline: 3px solid var(--gold); outline-offset: 1px }
+.thinking { animation: ponder 0.8s infinite alternate }
+
+@keyframes ponder { to { opacity: 0.45 } }
+
+.controls { display: flex; flex-wrap: wrap; align-items: center; gap: 0.5rem 1rem }
+.choice { display: flex; align-items: center; gap: 0.5rem; font-weight: 500 }
+.choice select { width: auto }

@@ -1,10 +1,14 @@
+import site
 import widgets/tooltips
+import ./choices { Choices }
 import ./board { Board }
 import ./layout { Layout }
 import ./scene
 import ./targets { Targets }
 import ./desk { Desk }
 import ./play
+
+const config = site.Config { base: "./", wasm: ["site/src/heavy"] }
 
 view Page() {
   <div class="school">
@@ -13,6 +17,7 @@ view Page() {
         <h1>"The Exam " <em>"Nobody"</em> " Expects"</h1>
         <p>"Can any day still come as a surprise?"</p>
       </hgroup>
+      <div class="controls"><Choices/></div>
     </header>
     <main>
       <Blackboard/>

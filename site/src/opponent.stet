@@ -47,7 +47,7 @@ fn ranked(game: Game, skill: Skill) -> List<Option> {
 }
 
 // Finds a move that wins whatever the other side does, if there is one.
-export fn winning_move(game: Game) -> Move? {
+pub fn winning_move(game: Game) -> Move? {
   claim if not game.is_over() {
     (result is not none) == (rightful_winner(game) == game.mover())
   }
@@ -60,7 +60,7 @@ export fn winning_move(game: Game) -> Move? {
   solver.first_win(game, ranked(game, :ruthless))
 }
 
-export fn choose(game: Game, skill: Skill) -> Move {
+pub fn choose(game: Game, skill: Skill) -> Move {
   require not game.is_over()
 
   // The page never cheats.

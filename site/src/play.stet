@@ -1,16 +1,37 @@
-// The game that's on the board.
+// The game that's on the board, and who plays it.
+import worker
 import extra/undo
-import ./game { Game, Move }
-import ./terms
+import ./game { Move }
+import ./heavy
+import ./opponent { Skill }
+import ./seat { Seat, holds, lone_side }
+import ./terms { Term }
+import ./transcript { Transcript }
 
-pub var current = terms.all[0].start(:teacher)
+// The page waits this long before it moves, so that the last move can be taken in.
+const pause_to_think = 1200ms
+
+pub data Setup { term: Term, seat: Seat, skill: Skill }
+
+fn Setup.blank_transcript(self) -> Transcript {
+  Transcript { term: @term, favored: lone_side(@seat) else :teacher }
+}
+
+pub type Hint = thinking | play(Move) | hopeless
+
+pub var setup = Setup { term: terms.all[0], seat: :teacher, skill: :sharp }
+pub var played = @setup.blank_transcript()
+pub live current = @played.position()
 
 // This is the move that the pointer or the focus is on.
 pub var considered: Move? = none
+pub var hint: Hint? = none
 
-var history = undo.History<Game>.new()
+// This has the positions in which a person moved, so going back also takes back the page's reply.
+var history = undo.History<Transcript>.new()
 
-pub live is_persons_turn = not @current.is_over()
+pub live is_persons_turn = not @current.is_over() and holds(@setup.seat, @current.mover())
+pub live is_pages_turn = not @current.is_over() and not @is_persons_turn
 pub live can_take_back = @history.can_undo()
 
 // The board shows what a move would do before it's made.
@@ -18,6 +39,36 @@ pub live previewed = if @considered is some(move) {
   @current.try_after(move) else @current
 } else {
   @current
+}
+
+task take_pages_turn {
+  run while @is_pages_turn
+  restart on @played, @setup
+
+  (so_far, skill) = (@played, @setup.skill)
+  await sleep(pause_to_think)
+
+  // If a worker can't be loaded, the page does the thinking itself.
+  add(await worker.run(() => heavy.choose(so_far, skill)) else heavy.choose(so_far, skill))
+}
+
+task find_hint {
+  run while @hint == :thinking
+
+  so_far = @played
+  found = await worker.run(() => heavy.winning_move(so_far)) else heavy.winning_move(so_far)
+  @hint = if found is some(move) { :play(move) } else { :hopeless }
+}
+
+pub fn start(chosen: Setup) {
+  @setup = chosen
+  @played = chosen.blank_transcript()
+  @history.clear()
+  clear_marks()
+}
+
+pub fn ask_for_hint() {
+  if @is_persons_turn { @hint = :thinking }
 }
 
 pub fn consider(move: Move) { @considered = move }
@@ -30,17 +81,21 @@ pub fn stop_considering(move: Move) {
 pub fn make(move: Move) {
   if not @is_persons_turn { return }
   @considered = move
-  next = @current.try_after(move) else return
-  @history.record(@current)
-  show(next)
+  if @current.refusal(move) is not none { return }
+  @history.record(@played)
+  add(move)
 }
 
 pub fn take_back() {
-  var earlier = copy @current
-  if @history.undo(edit earlier) { show(earlier) }
+  if @history.undo(edit @played) { clear_marks() }
 }
 
-fn show(position: Game) {
-  @current = position
+fn add(move: Move) {
+  @played.moves.push(move)
+  clear_marks()
+}
+
+fn clear_marks() {
   @considered = none
+  @hint = none
 }

@@ -1,9 +1,13 @@
-import test_tabs { BrowserTab, css, open_tab }
+import test_tabs { BrowserTab, css, open_tab, wait }
 import ./page_helpers { caption, cards, has_route, numbers }
 
 with test_tabs
 
-fn open_for_two() -> BrowserTab { open_tab("/") }
+fn open_for_two() -> BrowserTab {
+  tab = open_tab("/")
+  tab.click("Both")
+  tab
+}
 
 test "pointing at a move previews it, and pointing away puts the board back" {
   tab = open_for_two()
@@ -59,4 +63,69 @@ test "a move can be made from the keyboard" {
   expect numbers(tab)[0] == "Math 4"
   tab.press_in("Close Math to Zoo", "space")
   expect cards(tab, "cut_off") == ["Zoo", "Museum"]
+}
+
+test "the page plays the class, and the board is locked while it thinks" {
+  tab = open_tab("/")
+  tab.click("Put a date on Poetry (Thu 4)")
+  expect caption(tab) == ["The class is thinking…"]
+  expect tab.count(css(".target")) == 0
+  wait(2s)
+  expect caption(tab)[0] == "Your move, Teacher"
+  expect has_route(tab, "Math to Zoo", "closed")
+}
+
+test "the page plays the teacher, against a class that starts with one more step" {
+  tab = open_tab("/")
+  tab.click("Class")
+  expect cards(tab, "safe").is_empty()
+  wait(2s)
+  expect cards(tab, "safe") == ["Math"]
+  expect caption(tab)[0] == "Your move, Class"
+  expect tab.is_disabled("Take back")
+}
+
+test "taking a move back takes back the page's reply too, or stops it from coming" {
+  tab = open_tab("/")
+  before = numbers(tab)
+  tab.click("Put a date on Poetry (Thu 4)")
+  wait(each(500ms, 1205ms, 2s))
+  tab.click("Take back")
+  wait(5s)
+  expect numbers(tab) == before
+  expect tab.count(css(".route-closed")) == 0 and tab.is_disabled("Take back")
+}
+
+test "changing sides while the page thinks drops its move, and the same side again changes nothing" {
+  tab = open_tab("/")
+  before = numbers(tab)
+  tab.click("Class")
+  wait(1s)
+  tab.click("Teacher")
+  wait(5s)
+  expect numbers(tab) == before
+  tab.click("Put a date on Math (Mon 1)")
+  tab.click("Teacher")
+  expect numbers(tab)[0] == "Math 4"
+}
+
+test "a hint names a winning move, and goes when the position changes" {
+  tab = open_for_two()
+  tab.click("Hint")
+  wait(1s)
+  expect caption(tab)[0] == "Hint: Put a date on Math (Mon 1)"
+  expect tab.name_of(css(".hinted")) == "Put a date on Math (Mon 1)"
+  tab.click(css(".hinted"))
+  expect tab.count(css(".hinted")) == 0
+  tab.click("Hint")
+  wait(1s)
+  expect caption(tab)[0] == "No move wins by force"
+}
+
+test "a hint that's still on its way is dropped by a move" {
+  tab = open_for_two()
+  tab.click("Hint")
+  tab.click("Put a date on Chess (Wed 3)")
+  wait(1s)
+  expect caption(tab)[0] == "Your move, Class"
 }

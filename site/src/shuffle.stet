@@ -9,7 +9,7 @@ import ./terms { Term }
 const days = 8
 const ways = 3
 
-export fn make_term(seed: u32) -> Term {
+pub fn make_term(seed: u32) -> Term {
   var rng = random.new(seed)
 
   // allow(may-not-terminate): Many random drawings are good ones, so one soon turns up.

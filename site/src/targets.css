@@ -10,3 +10,7 @@
 /* The board previews the move, so its button gets out of the way. */
 .considered:not(.refused) :is(.fork, .pin, .knob, .tool) { opacity: 0 }
 .considered .reach, .target:focus-visible .reach { stroke: currentColor; stroke-width: 3; stroke-dasharray: 7 5; opacity: 1 }
+
+.hinted .reach { stroke: var(--gold); stroke-width: 4; stroke-dasharray: none; opacity: 1; animation: beckon 0.7s infinite alternate }
+
+@keyframes beckon { to { scale: 1.15 } }

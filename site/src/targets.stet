@@ -52,6 +52,7 @@ view Target(move: Move, at: Point, is_allowed: Bool, children: view()) {
   <g
     class="target"
     class.refused={not is_allowed}
+    class.hinted={play.hint == :play(move)}
     class.considered={play.considered == move}
     transform="translate({at.text()})"
     role="button"

@@ -1,0 +1,11 @@
+// The page runs these as Wasm, since in JavaScript the last term takes many seconds to solve. A
+// Game hides its parts and can't be passed to Wasm, so it's replayed from its transcript.
+import ./game { Move }
+import ./opponent { Skill }
+import ./transcript { Transcript }
+
+export fn choose(played: Transcript, skill: Skill) -> Move {
+  opponent.choose(played.position(), skill)
+}
+
+export fn winning_move(played: Transcript) -> Move? { opponent.winning_move(played.position()) }
