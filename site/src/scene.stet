@@ -3,8 +3,10 @@ import ./calendar { Calendar, Length, Route, Spot }
 import ./names { full_name }
 import ./runs
 
-pub type CardLook = stop | unused | cut_off | doomed | safe
-pub type LineLook = open | unused | closed | longest
+// A possible date is doomed or safe during play, and has one of the last four looks in the
+// argument.
+pub type CardLook = stop | unused | cut_off | doomed | safe | standing | accused | struck | surprise
+pub type LineLook = open | unused | closed | longest | traced
 
 // `number` is the step at which a date falls.
 pub data Card { key spot: Spot, look: CardLook, number: Int? = none, tip: Text }

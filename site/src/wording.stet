@@ -13,6 +13,12 @@ pub table side_name(side: Side) -> Str {
 pub fn steps(count: Int) -> Text { count.with_noun("step", "steps") }
 pub fn dates(count: Int) -> Text { count.with_noun("date", "dates") }
 
+// Joins words as in "Zoo, Farm and Beach".
+pub fn listed(words: [Text], joiner: Str = "and") -> Text {
+  if words.size < 2 { return words.join("") }
+  "{words[..words.size - 1].join(", ")} {joiner} {words[words.size - 1]}"
+}
+
 pub fn route_name(route: Route) -> Text { "{name(route.from)} to {name(route.to)}" }
 
 pub fn command(move: Move) -> Text {

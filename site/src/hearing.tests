@@ -1,0 +1,51 @@
+import ./helpers { tangle }
+import ./sketch { draw }
+
+fn beats(take hearing: Hearing) -> List<Beat> {
+  var seen: List<Beat> = [hearing.beat]
+  while hearing.beat != :verdict {
+    before = copy hearing.beat
+    hearing.beat = hearing.next_beat()
+    expect hearing.previous_beat() == before
+    seen.push(hearing.beat)
+  }
+
+  seen
+}
+
+fn hear(sketch: Str, steps: u8) -> Hearing { Hearing(Game(draw(sketch), 0, 0, steps, 0)) }
+
+test "a hearing ends when the steps or the dates run out" {
+  two_steps: List<Beat> = [
+    :opening, :noticing(1), :striking(1), :noticing(2), :striking(2), :verdict,
+  ]
+  expect beats(hear("CCCCC", 2)) == two_steps
+  expect beats(hear("cCcCc", 5)) == two_steps
+  expect beats(hear("ccccc", 2)) == [Beat.opening, :verdict]
+  expect beats(hear("CCCCC", 0)) == [Beat.opening, :verdict]
+}
+
+test "a reason names all the later dates on the same ways, and no others" {
+  hearing = hear("Ccccc cTTtc ceeEc", 3)
+  expect hearing.argument.eliminations.map(reason) == [
+    "No exam date comes after it.",
+    "No exam date comes after it.",
+    "Only Museum comes after it, and that's already out.",
+    "Only Zoo, Museum and Band come after it, and they're already out.",
+  ]
+}
+
+test "the board's numbers during play foretell the verdict" (seed: u32, steps: u8) {
+  calendar = tangle(seed)
+  if not calendar.has_a_way() { return }
+  game = Game(calendar, 0, 0, steps % 7, 0)
+  verdict = Hearing { ..Hearing(game), beat: :verdict }.scene(none)
+  for i, foretold in scene.forecast(calendar, game.steps).cards {
+    card = verdict.cards[i]
+    match foretold.look {
+      :safe => expect card.look == :surprise
+      :doomed => expect card.look == :struck and card.number == foretold.number
+      else => expect card == foretold
+    }
+  }
+}
