@@ -22,6 +22,8 @@
   padding: 1rem 1.5rem 1.5rem;
 }
 
+h1, h2, h3 { font-family: var(--font-heading) }
+
 .masthead {
   display: flex;
   flex-wrap: wrap;
@@ -52,7 +54,8 @@
   flex-wrap: wrap;
   align-items: center;
   gap: 0.5rem 1.25rem;
-  min-height: 6.25rem;
+  min-height: 6.5rem;
+  outline: none;
   margin-top: 0.875rem;
   padding: 0.625rem 1.125rem;
   background: var(--card);
@@ -61,9 +64,9 @@
 }
 
 .desk .caption { flex: 1 1 16rem }
-.desk h3 { margin: 0; font-size: 1.25rem }
+.desk h2 { margin: 0; font-size: 1.375rem }
 .desk p { margin: 0.125rem 0 0; font-size: 0.95rem; line-height: 1.35 }
-.desk .buttons { display: flex; flex-wrap: wrap; gap: 0.375rem }
+.desk .buttons { display: grid; justify-items: end; gap: 0.375rem; --gap: 0.375rem }
 .desk .hinted { outline: 3px solid var(--gold); outline-offset: 1px }
 .thinking { animation: ponder 0.8s infinite alternate }
 
@@ -72,3 +75,28 @@
 .controls { display: flex; flex-wrap: wrap; align-items: center; gap: 0.5rem 1rem }
 .choice { display: flex; align-items: center; gap: 0.5rem; font-weight: 500 }
 .choice select { width: auto }
+
+main { display: grid; grid-template-columns: minmax(0, 1fr) 21rem; gap: 1.125rem }
+
+/* The board sets the height, and the notebook scrolls within it. */
+.notebook {
+  height: 0;
+  min-height: 100%;
+  scroll-behavior: smooth;
+  overflow-y: auto;
+  padding: 11px 1rem 11px 2.25rem;
+  color: var(--ink);
+  color-scheme: light;
+  font-size: 14px;
+  line-height: 22px;
+  background:
+    linear-gradient(90deg, transparent 1.5rem, #e9a097 0 calc(1.5rem + 1.5px), transparent 0) local,
+    linear-gradient(transparent 21px, #9cc2dd55 0) 0 11px / 100% 22px local,
+    var(--paper);
+  border-radius: 4px 12px 12px 4px;
+  box-shadow: 0 1px 4px #0003;
+}
+
+.notebook :is(h2, h3, p) { margin: 0; line-height: 22px }
+.notebook h2 { font-size: 1.25rem }
+.notebook h3 { margin-top: 22px; font-size: 1rem; font-style: italic; color: #b5321f }

@@ -7,6 +7,8 @@ import ./scene
 import ./targets { Targets }
 import ./desk { Desk }
 import ./play
+import ./playback
+import ./notebook { Notebook }
 
 const config = site.Config { base: "./", wasm: ["site/src/heavy"] }
 
@@ -20,8 +22,11 @@ view Page() {
       <div class="controls"><Choices/></div>
     </header>
     <main>
-      <Blackboard/>
-      <Desk/>
+      <div class="front">
+        <Blackboard/>
+        <Desk/>
+      </div>
+      <Notebook/>
     </main>
     <tooltips.Tooltips/>
   </div>
@@ -29,9 +34,13 @@ view Page() {
 
 view Blackboard() {
   live grid = Layout { days: play.current.calendar.days, is_tall: false }
+  live shown = match playback.current {
+    some(showing) => showing.scene(playback.singled_out)
+    none => scene.forecast(play.previewed.calendar, play.previewed.steps)
+  }
 
   <section class="blackboard">
-    <Board shown={scene.forecast(play.previewed.calendar, play.previewed.steps)} grid={@grid}>
+    <Board shown={@shown} grid={@grid}>
       if play.is_persons_turn { <Targets position={play.current} grid={@grid}/> }
     </Board>
   </section>

@@ -68,6 +68,18 @@ view StopCard(card: Card) {
   >
     <Outline class="paper"/>
     <Face spot={card.spot}/>
+    match card.look {
+      :struck => <path
+        class="strike"
+        pathLength="1"
+        d="M -27 -21 Q 2 -2 28 22 M 27 -21 Q -3 -1 -27 22"
+      />
+      :surprise => <g class="stamp">
+        <rect x="-37" y="-10" width="74" height="20" rx="4"/>
+        <text>"SURPRISE!"</text>
+      </g>
+      else => {}
+    }
     if card.number is some(number) {
       <g
         class="step-number"

@@ -2,45 +2,108 @@
 import icons { Icon }
 import ./game { Move }
 import ./play
+import ./playback
 import ./wording
 
 pub view Desk() {
-  <section class="desk" aria-label="Your desk">
-    <div class="caption" role="status"><Prompt/></div>
-    <div class="buttons">
-      if play.is_persons_turn {
-        if play.current.mover() == :class { <MoveButton move={:buy_step} class="primary"/> }
-        <MoveButton move={:pass}/>
-        <button class="ghost" on.click={play.ask_for_hint()}>
-          <Icon name={icons.lightbulb}/>"Hint"
-        </button>
+  <section class="desk" aria-label="Your desk" tabindex="-1">
+    <div class="caption" role="status">
+      if playback.current is some(showing) {
+        (headline, detail) = showing.caption()
+        <h2>{headline}</h2>
+        <p>{detail}</p>
+      } else {
+        <Prompt/>
       }
-      <TakeBack/>
+    </div>
+    <div class="buttons">
+      if playback.current is none { <TurnButtons/> } else { <ArgumentButtons/> }
     </div>
   </section>
+}
+
+view TurnButtons() {
+  <div class="row">
+    if play.is_persons_turn {
+      if play.current.mover() == :class { <MoveButton move={:buy_step} class="primary"/> }
+      <MoveButton move={:pass}/>
+    }
+    <TakeBack/>
+  </div>
+  if play.is_persons_turn {
+    <div class="row">
+      <button class="ghost" on.click={play.ask_for_hint()}>
+        <Icon name={icons.lightbulb}/>"Hint"
+      </button>
+      <button class="ghost" data-tip="Hear the argument as things stand" on.click={play.rehearse()}>
+        <Icon name={icons.message_circle_question}/>
+        "Rehearse"
+      </button>
+    </div>
+  }
+}
+
+view ArgumentButtons() {
+  <div class="row">
+    <Control
+      label="Previous"
+      icon={icons.chevron_left}
+      disabled={playback.is_at_start}
+      on.click={playback.step_back()}
+    />
+    <Control
+      label={if playback.is_playing { "Pause" } else { "Play the argument" }}
+      icon={if playback.is_playing { icons.pause } else { icons.play }}
+      on.click={playback.play_or_pause()}
+    />
+    <Control
+      label="Next"
+      icon={icons.chevron_right}
+      disabled={playback.is_at_verdict}
+      on.click={playback.step_forward()}
+    />
+    <Control
+      label="Skip to the verdict"
+      icon={icons.chevron_last}
+      disabled={playback.is_at_verdict}
+      on.click={playback.skip_to_verdict()}
+    />
+  </div>
+  <div class="row">
+    if not play.current.is_over() {
+      <button class="primary" on.click={playback.close()}>"Back to the game"</button>
+    } else {
+      <TakeBack/>
+      <button on.click={play.start(play.setup)}>"Play again"</button>
+    }
+  </div>
+}
+
+view Control(label: Str, icon: icons.Drawing, ...button) {
+  <button class="icon" aria-label={label} data-tip={label} ...><Icon name={icon}/></button>
 }
 
 view Prompt() {
   live mover = wording.side_name(play.current.mover())
 
   if play.is_pages_turn {
-    <h3 class="thinking">"The {@mover.lower_ascii()} is thinking…"</h3>
+    <h2 class="thinking">"The {@mover.lower_ascii()} is thinking…"</h2>
   } else if play.considered is some(move) {
-    <h3>{wording.command(move)}</h3>
+    <h2>{wording.command(move)}</h2>
     <p>{wording.consequence(play.current, move)}</p>
   } else {
     match play.hint {
       none => {
-        <h3>"Your move, {@mover}"</h3>
+        <h2>"Your move, {@mover}"</h2>
         <p>{wording.advice(play.current)}</p>
       }
-      some(:thinking) => <h3 class="thinking">"Looking ahead…"</h3>
+      some(:thinking) => <h2 class="thinking">"Looking ahead…"</h2>
       some(:play(move)) => {
-        <h3>"Hint: {wording.command(move)}"</h3>
+        <h2>"Hint: {wording.command(move)}"</h2>
         <p>"After that you can force a win, whatever the other side does."</p>
       }
       some(:hopeless) => {
-        <h3>"No move wins by force"</h3>
+        <h2>"No move wins by force"</h2>
         <p>"Unless the other side slips, this one is lost."</p>
       }
     }

@@ -1,5 +1,5 @@
 // Where things go on the board. Time runs to the right, or down the page on a narrow screen.
-import ./calendar { Day, Lane, Length, Route, Spot, lane_count }
+import ./calendar { Day, Lane, Length, Route, Spot, classroom, lane_count }
 
 pub const card_width = 68.0
 pub const card_height = 58.0
@@ -47,7 +47,8 @@ pub fn Layout.day_label(self, day: Day) -> Point { @point(@along(day), margin / 
 
 pub fn Layout.lane_label(self, lane: Lane) -> Point {
   if @is_tall { return @point(@start() / 2.0, @across(lane)) }
-  @point(@along(0), @across(lane) - @lane_size() / 2.0 + 12.0)
+  below_card = if lane == classroom { card_height / 2.0 + 12.0 } else { 0.0 }
+  @point(@along(0), @across(lane) + below_card)
 }
 
 pub fn Layout.lane_area(self, lane: Lane) -> Area {

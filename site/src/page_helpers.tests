@@ -1,4 +1,4 @@
-import test_tabs { BrowserTab, css }
+import test_tabs { BrowserTab, css, open_tab }
 
 // Reads the names on the cards that have this look, such as "safe".
 pub fn cards(tab: BrowserTab, look: Str) -> List<Text> { tab.texts(css(".is-{look} .name")) }
@@ -15,3 +15,13 @@ pub fn has_route(tab: BrowserTab, name: Str, look: Str) -> Bool {
 }
 
 pub fn caption(tab: BrowserTab) -> List<Text> { tab.texts(css(".caption > *")) }
+
+pub fn open_for_two() -> BrowserTab {
+  tab = open_tab("/")
+  tab.click("Both")
+  tab
+}
+
+pub fn click_each(tab: BrowserTab, labels: [Str]) {
+  for label in labels { tab.click(label) }
+}

@@ -4,6 +4,7 @@ import extra/undo
 import ./game { Move }
 import ./heavy
 import ./opponent { Skill }
+import ./playback
 import ./seat { Seat, holds, lone_side }
 import ./terms { Term }
 import ./transcript { Transcript }
@@ -30,8 +31,9 @@ pub var hint: Hint? = none
 // This has the positions in which a person moved, so going back also takes back the page's reply.
 var history = undo.History<Transcript>.new()
 
-pub live is_persons_turn = not @current.is_over() and holds(@setup.seat, @current.mover())
-pub live is_pages_turn = not @current.is_over() and not @is_persons_turn
+live is_under_way = not @current.is_over() and playback.current is none
+pub live is_persons_turn = @is_under_way and holds(@setup.seat, @current.mover())
+pub live is_pages_turn = @is_under_way and not @is_persons_turn
 pub live can_take_back = @history.can_undo()
 
 // The board shows what a move would do before it's made.
@@ -67,6 +69,12 @@ pub fn start(chosen: Setup) {
   clear_marks()
 }
 
+// Shows how the argument would go if the game ended now.
+pub fn rehearse() {
+  clear_marks()
+  playback.open(@current)
+}
+
 pub fn ask_for_hint() {
   if @is_persons_turn { @hint = :thinking }
 }
@@ -93,9 +101,11 @@ pub fn take_back() {
 fn add(move: Move) {
   @played.moves.push(move)
   clear_marks()
+  if @current.is_over() { playback.open(@current) }
 }
 
 fn clear_marks() {
   @considered = none
   @hint = none
+  playback.close()
 }

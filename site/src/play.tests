@@ -1,13 +1,7 @@
-import test_tabs { BrowserTab, css, open_tab, wait }
-import ./page_helpers { caption, cards, has_route, numbers }
+import test_tabs { css, open_tab, wait }
+import ./page_helpers { caption, cards, has_route, numbers, open_for_two }
 
 with test_tabs
-
-fn open_for_two() -> BrowserTab {
-  tab = open_tab("/")
-  tab.click("Both")
-  tab
-}
 
 test "pointing at a move previews it, and pointing away puts the board back" {
   tab = open_for_two()

@@ -1,0 +1,108 @@
+import test_tabs { BrowserTab, css, wait }
+import ./page_helpers { caption, cards, click_each, has_route, numbers, open_for_two }
+
+with test_tabs
+
+// This leaves Math, Drama, Band and Physics in a run, against three steps.
+fn finish_a_game() -> BrowserTab {
+  tab = open_for_two()
+  click_each(tab, ["Put a date on Math (Mon 1)", "Close Math to Zoo", "Pass", "Buy a step"])
+  tab
+}
+
+test "the argument plays by itself once the last move is made" {
+  tab = finish_a_game()
+  expect cards(tab, "standing") == ["Math", "Drama", "Band", "Physics"]
+  expect caption(tab)[1]
+    == "It has 3 steps to rule out 4 dates, working backward from the end of term."
+  wait(2500ms)
+  expect caption(tab)[0] == "Step 1 of 3"
+  expect cards(tab, "accused") == ["Physics"] and cards(tab, "struck").is_empty()
+  wait(2600ms)
+  expect cards(tab, "struck") == ["Physics"]
+  wait(20s)
+  expect caption(tab) == ["Surprise!", "The class is out of steps, and can't rule out Math."]
+  expect cards(tab, "surprise") == ["Math"]
+  expect numbers(tab) == ["Drama 3", "Band 2", "Physics 1"]
+}
+
+test "every date has its reason in the notebook" {
+  tab = finish_a_game()
+  tab.click("Skip to the verdict")
+  expect tab.texts(css(".notebook :is(h3, li)")) == [
+    "Not possible to begin with",
+    "Zoo (Tue 2): No open way through the term passes it.",
+    "Museum (Wed 3): No open way through the term passes it.",
+    "Step 1",
+    "Physics (Fri 5): No exam date comes after it.",
+    "Step 2",
+    "Band (Thu 4): Only Physics comes after it, and that's already out.",
+    "Step 3",
+    "Drama (Tue 2): Only Band and Physics come after it, and they're already out.",
+    "Still a surprise",
+    "Math (Mon 1): It would take 4 steps to rule out, and the class has 3.",
+  ]
+}
+
+test "dates on different branches fall together, and the class wins if none is left" {
+  tab = open_for_two()
+  click_each(tab, ["Pass", "Buy a step", "Pass", "Pass", "Next", "Next", "Next"])
+  expect cards(tab, "accused") == ["Museum", "Band"]
+  expect has_route(tab, "Museum to Poetry", "traced") and has_route(tab, "Zoo to Museum", "open")
+  tab.click("Next")
+  expect caption(tab) == ["Step 2 of 3", "That rules out Museum and Band."]
+  expect tab.count(css(".notebook li")) == 3
+  tab.click("Skip to the verdict")
+  expect caption(tab)[0] == "No surprise is possible"
+  expect cards(tab, "surprise").is_empty() and cards(tab, "struck").size == 5
+}
+
+test "the argument can be paused, stepped back and played again" {
+  tab = finish_a_game()
+  tab.click("Pause")
+  wait(1m)
+  expect tab.is_disabled("Previous")
+  click_each(tab, ["Skip to the verdict", "Previous", "Previous"])
+  wait(1m)
+  expect cards(tab, "accused") == ["Drama"]
+  click_each(tab, ["Skip to the verdict", "Play the argument"])
+  expect cards(tab, "struck").is_empty()
+  wait(1m)
+  expect tab.is_disabled("Next")
+}
+
+test "pointing at a reason traces what comes after its date" {
+  tab = finish_a_game()
+  tab.click("Skip to the verdict")
+  tab.hover(css(".step-2 li"))
+  expect tab.count(css(".route-traced")) == 1 and has_route(tab, "Band to Physics", "traced")
+}
+
+test "a rehearsal costs no turn, and leaving the argument halfway stops it" {
+  tab = open_for_two()
+  before = numbers(tab)
+  tab.click("Rehearse")
+  wait(3s)
+  expect cards(tab, "accused") == ["Physics"] and tab.count(css(".target")) == 0
+  tab.click("Back to the game")
+  wait(1m)
+  expect numbers(tab) == before and caption(tab)[0] == "Your move, Teacher"
+}
+
+test "the last move can be taken back while the argument plays" {
+  tab = finish_a_game()
+  wait(3s)
+  tab.click("Take back")
+  wait(1m)
+  expect caption(tab)[0] == "Your move, Class"
+  expect cards(tab, "safe") == ["Math", "Drama"]
+}
+
+test "the page can play both sides through to a verdict" {
+  tab = open_for_two()
+  tab.click("Watch")
+  wait(1m)
+  expect caption(tab)[0] == "Surprise!"
+  tab.click("Play again")
+  expect caption(tab) == ["The teacher is thinking…"]
+}
