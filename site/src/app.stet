@@ -4,7 +4,8 @@ import ./choices { Choices }
 import ./board { Board }
 import ./layout { Layout }
 import ./scene
-import ./targets { Targets }
+import ./scoreboard { Scoreboard }
+import ./targets { Ripple, Targets }
 import ./desk { Desk }
 import ./play
 import ./playback
@@ -23,6 +24,7 @@ view Page() {
     </header>
     <main>
       <div class="front">
+        <Scoreboard/>
         <Blackboard/>
         <Desk/>
       </div>
@@ -41,6 +43,9 @@ view Blackboard() {
 
   <section class="blackboard">
     <Board shown={@shown} grid={@grid}>
+      if play.played.moves.last() is some(move) {
+        <Ripple key={play.played.moves.size} move={move} grid={@grid}/>
+      }
       if play.is_persons_turn { <Targets position={play.current} grid={@grid}/> }
     </Board>
   </section>

@@ -84,18 +84,23 @@ view Control(label: Str, icon: icons.Drawing, ...button) {
 }
 
 view Prompt() {
-  live mover = wording.side_name(play.current.mover())
+  live mover = play.current.mover()
 
   if play.is_pages_turn {
-    <h2 class="thinking">"The {@mover.lower_ascii()} is thinking…"</h2>
+    <h2 class="thinking">"The {@mover.name} is thinking…"</h2>
   } else if play.considered is some(move) {
     <h2>{wording.command(move)}</h2>
     <p>{wording.consequence(play.current, move)}</p>
   } else {
     match play.hint {
       none => {
-        <h2>"Your move, {@mover}"</h2>
-        <p>{wording.advice(play.current)}</p>
+        <h2>"Your move, {wording.side_name(@mover)}"</h2>
+        <p>
+          if play.played.moves.last() is some(move) {
+            <b>"{wording.report(play.current.mover().rival(), move)} "</b>
+          }
+          {wording.advice(play.current)}
+        </p>
       }
       some(:thinking) => <h2 class="thinking">"Looking ahead…"</h2>
       some(:play(move)) => {

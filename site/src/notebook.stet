@@ -1,4 +1,5 @@
 // The notebook beside the board.
+import ./diary { Diary }
 import ./playback
 import ./reasons { Reasons }
 
@@ -13,6 +14,6 @@ pub view Notebook() {
   }
 
   <section id="notebook" class="notebook" aria-label="Notebook" tabindex="0">
-    if playback.current is some(showing) { <Reasons showing={showing}/> }
+    if playback.current is some(showing) { <Reasons showing={showing}/> } else { <Diary/> }
   </section>
 }

@@ -14,3 +14,7 @@
 .hinted .reach { stroke: var(--gold); stroke-width: 4; stroke-dasharray: none; opacity: 1; animation: beckon 0.7s infinite alternate }
 
 @keyframes beckon { to { scale: 1.15 } }
+
+.ripple { fill: none; stroke: var(--chalk); stroke-width: 3; opacity: 0; pointer-events: none; animation: ripple 0.9s ease-out 2 }
+
+@keyframes ripple { from { scale: 0.3; opacity: 0.9 } }

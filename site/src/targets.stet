@@ -76,3 +76,16 @@ view Pin() {
     <path d="M -5 0 H 5 M 0 -5 V 5"/>
   </g>
 }
+
+// Draws the eye to where a move was made.
+pub view Ripple(move: Move, grid: Layout) {
+  live at: Point? = match move {
+    :add_date(spot) | :add_fork(spot) => grid.center(spot)
+    :close(route) => grid.handle(route, play.current.calendar.routes())
+    else => none
+  }
+
+  if @at is some(at) {
+    <g transform="translate({at.text()})"><circle class="ripple" r="56"/></g>
+  }
+}

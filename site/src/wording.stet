@@ -31,21 +31,38 @@ pub fn command(move: Move) -> Text {
   }
 }
 
+pub fn report(side: Side, move: Move) -> Text {
+  deed = match move {
+    :add_date(spot) => "put a date on {full_name(spot)}"
+    :add_fork(spot) => "forked through {full_name(spot)}"
+    :close(route) => "closed {route_name(route)}"
+    :buy_step => "bought a step"
+    :pass => "passed"
+  }
+
+  "The {side.name} {deed}."
+}
+
+pub fn round(game: Game, rounds: Int) -> Text {
+  if game.is_over() { return "Time's up" }
+  "Round {rounds - (game.turns_left - 1) / 2} of {rounds}"
+}
+
 pub fn advice(game: Game) -> Str {
   match game.mover() {
     :teacher if game.dates_left == 0 =>
-      "Your dates are all used, so fork through an empty space, or pass."
-    :teacher => "Put a date on a stop, or fork through an empty space. Make one way pass more dates than the class has steps."
-    :class if game.steps_for_sale == 0 =>
-      "There are no more steps for sale, so close a route, or pass."
-    :class =>
-      "Close a route, or buy a step. Leave no way that passes more dates than you have steps."
+      "Your dates are used up, but you can fork through an empty space."
+    :teacher =>
+      "Put a date on a stop (+), or fork through an empty space. You need one gold date at the end."
+    :class if game.steps_for_sale == 0 => "No steps are left to buy, but you can close a route."
+    :class => "Close a route with the scissors, or buy a step. Leave no gold date at the end."
   }
 }
 
-pub fn survivors(game: Game) -> Text {
+// This is the opponent's own view of a position.
+pub fn outlook(game: Game) -> Text {
   count = safe_dates(game).size
-  if count == 0 { "no date would survive" } else { "{dates(count)} would survive" }
+  "Against {steps(game.steps)}, {if count == 0 { "no date" } else { dates(count) }} would survive."
 }
 
 // Says what would come of a move, or why it can't be made.
@@ -53,7 +70,7 @@ pub fn consequence(game: Game, move: Move) -> Text {
   next = game.after(move) catch refusal { return why_not(refusal) }
   (was, now) = (runs.longest(game.calendar), runs.longest(next.calendar))
   change = if was == now { "stay at" } else { "go from {was} to" }
-  "The longest run would {change} {dates(now)}. Against {steps(next.steps)}, {survivors(next)}."
+  "The longest run would {change} {dates(now)}. {outlook(next)}"
 }
 
 table why_not(refusal: Refusal) -> Str {
