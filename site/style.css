@@ -68,6 +68,18 @@ h1, h2, h3 { font-family: var(--font-heading) }
 .desk p { margin: 0.125rem 0 0; font-size: 0.95rem; line-height: 1.35 }
 .desk .buttons { display: grid; justify-items: end; gap: 0.375rem; --gap: 0.375rem }
 .desk .hinted { outline: 3px solid var(--gold); outline-offset: 1px }
+.result {
+  display: inline-block;
+  margin-left: 0.375rem;
+  padding: 0.1em 0.6em;
+  color: var(--ink);
+  background: var(--gold);
+  border-radius: 1em;
+  font: 700 0.9375rem var(--font-sans);
+  vertical-align: 0.15em;
+}
+
+.result.lost { color: var(--foreground); background: var(--muted) }
 .thinking { animation: ponder 0.8s infinite alternate }
 
 @keyframes ponder { to { opacity: 0.45 } }

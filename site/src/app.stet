@@ -1,3 +1,4 @@
+import icons { Icon }
 import site
 import widgets/tooltips
 import ./choices { Choices }
@@ -5,6 +6,7 @@ import ./board { Board }
 import ./layout { Layout }
 import ./scene
 import ./scoreboard { Scoreboard }
+import ./timetable { Timetable }
 import ./targets { Ripple, Targets }
 import ./desk { Desk }
 import ./play
@@ -14,13 +16,20 @@ import ./notebook { Notebook }
 const config = site.Config { base: "./", wasm: ["site/src/heavy"] }
 
 view Page() {
+  var is_choosing_term = false
+
   <div class="school">
     <header class="masthead">
       <hgroup>
         <h1>"The Exam " <em>"Nobody"</em> " Expects"</h1>
         <p>"Can any day still come as a surprise?"</p>
       </hgroup>
-      <div class="controls"><Choices/></div>
+      <div class="controls">
+        <Choices/>
+        <button on.click={@is_choosing_term = true}>
+          <Icon name={icons.calendar_days}/>"Terms"
+        </button>
+      </div>
     </header>
     <main>
       <div class="front">
@@ -30,6 +39,7 @@ view Page() {
       </div>
       <Notebook/>
     </main>
+    if @is_choosing_term { <Timetable on.close={@is_choosing_term = false}/> }
     <tooltips.Tooltips/>
   </div>
 }

@@ -3,6 +3,7 @@ import icons { Icon }
 import ./game { Move }
 import ./play
 import ./playback
+import ./seat { lone_side }
 import ./wording
 
 pub view Desk() {
@@ -10,7 +11,10 @@ pub view Desk() {
     <div class="caption" role="status">
       if playback.current is some(showing) {
         (headline, detail) = showing.caption()
-        <h2>{headline}</h2>
+        <h2>
+          "{headline} "
+          if playback.is_at_verdict and play.current.is_over() { <Result/> }
+        </h2>
         <p>{detail}</p>
       } else {
         <Prompt/>
@@ -75,8 +79,23 @@ view ArgumentButtons() {
     } else {
       <TakeBack/>
       <button on.click={play.start(play.setup)}>"Play again"</button>
+      if play.has_won and playback.is_at_verdict { <Onward/> }
     }
   </div>
+}
+
+view Result() {
+  <span class="result" class.lost={not play.has_won and lone_side(play.setup.seat) is not none}>
+    if play.has_won { "You win" } else { "The {play.current.leader().name} wins" }
+  </span>
+}
+
+view Onward() {
+  if play.setup.term.next() is some(term) {
+    <button class="primary" on.click={play.start_term(term)}>"Next term"</button>
+  } else {
+    <button class="primary" on.click={play.start_pop_quiz()}>"Pop quiz"</button>
+  }
 }
 
 view Control(label: Str, icon: icons.Drawing, ...button) {
@@ -86,7 +105,9 @@ view Control(label: Str, icon: icons.Drawing, ...button) {
 view Prompt() {
   live mover = play.current.mover()
 
-  if play.is_pages_turn {
+  if play.is_making_quiz {
+    <h2 class="thinking">"Drawing up a calendar…"</h2>
+  } else if play.is_pages_turn {
     <h2 class="thinking">"The {@mover.name} is thinking…"</h2>
   } else if play.considered is some(move) {
     <h2>{wording.command(move)}</h2>

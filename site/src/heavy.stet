@@ -2,6 +2,8 @@
 // Game hides its parts and can't be passed to Wasm, so it's replayed from its transcript.
 import ./game { Move }
 import ./opponent { Skill }
+import ./shuffle
+import ./terms { Term }
 import ./transcript { Transcript }
 
 export fn choose(played: Transcript, skill: Skill) -> Move {
@@ -9,3 +11,5 @@ export fn choose(played: Transcript, skill: Skill) -> Move {
 }
 
 export fn winning_move(played: Transcript) -> Move? { opponent.winning_move(played.position()) }
+
+export fn make_term(seed: u32) -> Term { shuffle.make_term(seed) }

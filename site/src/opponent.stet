@@ -7,10 +7,10 @@ import ./run_lemmas { survives_by_run }
 import ./runs
 import ./search { Option, Solver, options, rightful_winner }
 
-pub table Skill | label: Str | habit: Str {
-  sleepy        | "Sleepy"   | "Takes whatever looks best right now."
-  sharp         | "Sharp"    | "Thinks about your best reply."
-  ruthless      | "Ruthless" | "Sees to the end of the game."
+pub table Skill | label: Str | stars: Int | habit: Str {
+  sleepy        | "Sleepy"   | 1          | "Takes whatever looks best right now."
+  sharp         | "Sharp"    | 2          | "Thinks about your best reply."
+  ruthless      | "Ruthless" | 3          | "Sees to the end of the game."
 }
 
 // Lists the dates that are worth something, which are those that outlast the class's steps.

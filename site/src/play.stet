@@ -1,10 +1,12 @@
 // The game that's on the board, and who plays it.
+import storage
 import worker
 import extra/undo
 import ./game { Move }
 import ./heavy
 import ./opponent { Skill }
 import ./playback
+import ./progress { Progress, Win }
 import ./seat { Seat, holds, lone_side }
 import ./terms { Term }
 import ./transcript { Transcript }
@@ -20,21 +22,31 @@ fn Setup.blank_transcript(self) -> Transcript {
 
 pub type Hint = thinking | play(Move) | hopeless
 
-pub var setup = Setup { term: terms.all[0], seat: :teacher, skill: :sharp }
+live saved = storage.slot("exam-nobody-expects", Progress {})
+pub live report_card = @saved.value
+
+pub var setup = Setup {
+  term: @report_card.latest_term(),
+  seat: @report_card.seat,
+  skill: @report_card.skill,
+}
+
 pub var played = @setup.blank_transcript()
 pub live current = @played.position()
 
 // This is the move that the pointer or the focus is on.
 pub var considered: Move? = none
 pub var hint: Hint? = none
+pub var is_making_quiz = false
 
 // This has the positions in which a person moved, so going back also takes back the page's reply.
 var history = undo.History<Transcript>.new()
 
-live is_under_way = not @current.is_over() and playback.current is none
+live is_under_way = not @current.is_over() and playback.current is none and not @is_making_quiz
 pub live is_persons_turn = @is_under_way and holds(@setup.seat, @current.mover())
 pub live is_pages_turn = @is_under_way and not @is_persons_turn
-pub live can_take_back = @history.can_undo()
+pub live can_take_back = @history.can_undo() and not @is_making_quiz
+pub live has_won = @current.is_over() and lone_side(@setup.seat) == @current.leader()
 
 // The board shows what a move would do before it's made.
 pub live previewed = if @considered is some(move) {
@@ -62,11 +74,31 @@ task find_hint {
   @hint = if found is some(move) { :play(move) } else { :hopeless }
 }
 
+task make_quiz {
+  run while @is_making_quiz
+
+  seed = u32(Random.below(1_000_000_000))
+  start_term(await worker.run(() => heavy.make_term(seed)) else heavy.make_term(seed))
+}
+
 pub fn start(chosen: Setup) {
+  @is_making_quiz = false
   @setup = chosen
   @played = chosen.blank_transcript()
   @history.clear()
   clear_marks()
+  @saved.change(it => {
+    if terms.all.has(chosen.term) { it.term = chosen.term.title }
+    it.seat = chosen.seat
+    it.skill = chosen.skill
+  })
+}
+
+pub fn start_term(term: Term) { start(Setup { ..@setup, term }) }
+
+pub fn start_pop_quiz() {
+  clear_marks()
+  @is_making_quiz = true
 }
 
 // Shows how the argument would go if the game ended now.
@@ -101,7 +133,15 @@ pub fn take_back() {
 fn add(move: Move) {
   @played.moves.push(move)
   clear_marks()
-  if @current.is_over() { playback.open(@current) }
+  if @current.is_over() { finish() }
+}
+
+fn finish() {
+  playback.open(@current)
+  if @has_won and terms.all.has(@setup.term) {
+    win = Win { term: @setup.term.title, side: @current.leader(), skill: @setup.skill }
+    @saved.change(it => it.add(win))
+  }
 }
 
 fn clear_marks() {

@@ -21,7 +21,8 @@ test "the argument plays by itself once the last move is made" {
   wait(2600ms)
   expect cards(tab, "struck") == ["Physics"]
   wait(20s)
-  expect caption(tab) == ["Surprise!", "The class is out of steps, and can't rule out Math."]
+  expect caption(tab)
+    == ["Surprise! The teacher wins", "The class is out of steps, and can't rule out Math."]
   expect cards(tab, "surprise") == ["Math"]
   expect numbers(tab) == ["Drama 3", "Band 2", "Physics 1"]
 }
@@ -53,7 +54,7 @@ test "dates on different branches fall together, and the class wins if none is l
   expect caption(tab) == ["Step 2 of 3", "That rules out Museum and Band."]
   expect tab.count(css(".notebook li")) == 3
   tab.click("Skip to the verdict")
-  expect caption(tab)[0] == "No surprise is possible"
+  expect caption(tab)[0] == "No surprise is possible The class wins"
   expect cards(tab, "surprise").is_empty() and cards(tab, "struck").size == 5
 }
 
@@ -102,7 +103,7 @@ test "the page can play both sides through to a verdict" {
   tab = open_for_two()
   tab.click("Watch")
   wait(1m)
-  expect caption(tab)[0] == "Surprise!"
+  expect caption(tab)[0] == "Surprise! The teacher wins"
   tab.click("Play again")
   expect caption(tab) == ["The teacher is thinking…"]
 }

@@ -75,3 +75,6 @@ pub fn Term.start(self, favored: Side) -> Game {
   steps = if favored == :class { @steps + 1 } else { @steps }
   Game(sketch.draw(@sketch), @rounds, @dates, steps, @steps_for_sale)
 }
+
+// Gives the term that follows this one in the list, unless it's the last or was made up.
+pub fn Term.next(self) -> Term? { all.get((try all.find(self)) + 1) }

@@ -1,0 +1,33 @@
+// What's kept in the browser between visits: the wins, and the latest choices.
+import json { Json }
+import ./game { Side }
+import ./opponent { Skill }
+import ./seat { Seat }
+import ./terms { Term }
+
+// A term is saved by its title.
+pub data Win { term: Text, side: Side, skill: Skill }
+Win is Json
+
+pub data Progress {
+  wins: List<Win> = [],
+  term: Text = "",
+  seat: Seat = :teacher,
+  skill: Skill = :sharp,
+}
+
+Progress is Json
+
+pub fn Progress.add(edit self, win: Win) {
+  if not @wins.has(win) { @wins.push(win) }
+}
+
+// Counts the stars for the hardest opponent that's been beaten.
+pub fn Progress.stars(self, term: Term, side: Side) -> Int {
+  @wins.filter(win => win.term == term.title and win.side == side).map(win => win.skill.stars).max()
+    else 0
+}
+
+pub fn Progress.latest_term(self) -> Term {
+  terms.all.first_where(term => term.title == @term) else terms.all[0]
+}

@@ -1,0 +1,77 @@
+// The dialog in which to choose a term.
+import icons { Icon }
+import widgets/dialog
+import ./game { Side }
+import ./layout { Layout }
+import ./opponent { Skill }
+import ./play
+import ./sketch
+import ./terms { Term }
+import ./wording
+
+pub view Timetable(on.close) {
+  <dialog.Dialog class="timetable" aria-label="Choose a term" on.close={on.close()}>
+    <header>
+      <h2>"Choose a term"</h2>
+      <button class="ghost icon" aria-label="Close" on.click={on.close()}>
+        <Icon name={icons.x}/>
+      </button>
+    </header>
+    <p>
+      "Whichever side you take, the class's steps are set so that you can win. A Sleepy opponent is worth one star, a Sharp one two, and a Ruthless one three."
+    </p>
+    <div class="terms">
+      for term in terms.all key term.title {
+        <TermTile
+          term={term}
+          on.click={
+            play.start_term(term)
+            on.close()
+          }
+        />
+      }
+    </div>
+    <button
+      class="quiz"
+      on.click={
+        play.start_pop_quiz()
+        on.close()
+      }
+    >
+      <Icon name={icons.dices}/>
+      "Pop quiz: make up a new calendar"
+    </button>
+  </dialog.Dialog>
+}
+
+view TermTile(term: Term, ...button) {
+  <button class="plain term" aria-current={term == play.setup.term} ...>
+    <Thumbnail term={term}/>
+    <b>{term.title}</b>
+    <small>"{sketch.draw(term.sketch).days} days, {term.rounds} rounds"</small>
+    for side in Side.all {
+      earned = play.report_card.stars(term, side)
+      <span class="record">
+        {wording.side_name(side)}
+        <span class="stars" role="img" aria-label={earned.with_noun("star", "stars")}>
+          for skill in Skill.all {
+            <Icon name={icons.star} class.earned={skill.stars <= earned}/>
+          }
+        </span>
+      </span>
+    }
+  </button>
+}
+
+view Thumbnail(term: Term) {
+  live calendar = sketch.draw(term.sketch)
+  live grid = Layout { days: @calendar.days, is_tall: false }
+
+  <svg class="thumbnail" viewBox="0 20 {@grid.size().text()}" aria-hidden="true">
+    for index, route in @calendar.routes() key index { <path d={@grid.path(route)}/> }
+    for spot in @calendar.stops() key spot.index() {
+      center = @grid.center(spot)
+      <circle class.date={@calendar.cell(spot) == :date} cx={center.x} cy={center.y} r="30"/>
+    }
+  </svg>
+}

@@ -1,0 +1,110 @@
+import test_tabs { BrowserTab, css, open_tab, wait }
+import ./page_helpers { caption, click_each, numbers, open_for_two }
+
+with test_tabs
+
+fn choose_term(tab: BrowserTab, title: Str) {
+  tab.click("Terms")
+  tab.click(css(".term", showing: title))
+}
+
+fn follow_hints(tab: BrowserTab) {
+  wait(2s)
+  while tab.is_visible("Hint") {
+    tab.click("Hint")
+    wait(100ms)
+    tab.click(css(".hinted"))
+    wait(2s)
+  }
+
+  tab.click("Skip to the verdict")
+}
+
+// Gives the first term's stars, as the teacher and as the class.
+fn stars(tab: BrowserTab) -> List<Int> {
+  tab.click("Terms")
+  counts = [1, 2].map(row => tab.count(css(".term:first-child .record:nth-of-type({row}) .earned")))
+  tab.click("Close")
+  counts
+}
+
+test "following the hints beats a ruthless opponent from either side" {
+  set_time_limit(120s)
+  tab = open_tab("/")
+  tab.type("Opponent", "ruthless")
+  tab.click(each("Teacher", "Class"))
+  for title in ["Permission Slips", "The Pottery Plot", "Parallel Lives"] {
+    follow_hints(tab)
+    expect tab.texts(css(".result")) == ["You win"]
+    tab.click("Next term")
+    expect tab.texts(css(".notebook h2")) == [title]
+  }
+}
+
+test "stars are for the hardest opponent beaten on that side, and outlast a reload" {
+  tab = open_tab("/")
+  follow_hints(tab)
+  expect stars(tab) == [2, 0]
+  tab.type("Opponent", "sleepy")
+  follow_hints(tab)
+  tab.click("Class")
+  follow_hints(tab)
+  tab.reload()
+  expect stars(tab) == [2, 1]
+}
+
+test "a loss, a rehearsal or a game against yourself earns no star" {
+  tab = open_for_two()
+  click_each(tab, ["Pass", "Pass", "Pass", "Pass", "Teacher", "Rehearse", "Skip to the verdict"])
+  expect caption(tab)[0] == "Surprise!"
+  tab.click("Back to the game")
+  for _ in 0..2 {
+    tab.click("Pass")
+    wait(2s)
+  }
+
+  tab.click("Skip to the verdict")
+  expect tab.texts(css(".result")) == ["The class wins"] and not tab.is_visible("Next term")
+  expect stars(tab) == [0, 0]
+}
+
+test "a reload comes back to the same term, side and opponent" {
+  tab = open_tab("/")
+  choose_term(tab, "Finals Fortnight")
+  tab.type("Opponent", "sleepy")
+  tab.click("Both")
+  tab.reload()
+  expect tab.texts(css(".day"))[4..] == ["Fri 5", "Mon 8", "Tue 9", "Wed 10", "Thu 11", "Fri 12"]
+  expect tab.value("Opponent") == "sleepy" and tab.attribute("Both", "aria-pressed") == "true"
+}
+
+test "saved text that's damaged or names an unknown term gives the first term" {
+  tab = open_tab("/")
+  tab.store(:local, "exam-nobody-expects", each("nonsense", `{"term":"Gone"}`))
+  tab.reload()
+  expect tab.texts(css(".notebook h2")) == ["The First Week"]
+}
+
+test "each pop quiz is new, can be won, and can be played again" {
+  set_time_limit(120s)
+  tab = open_tab("/")
+  click_each(tab, ["Terms", "Pop quiz: make up a new calendar"])
+  expect caption(tab) == ["Drawing up a calendar…"]
+  wait(1s)
+  first = numbers(tab)
+  follow_hints(tab)
+  tab.click("Play again")
+  expect numbers(tab) == first and tab.texts(css(".notebook h2")) == ["Pop Quiz"]
+  follow_hints(tab)
+  tab.click("Pop quiz")
+  wait(1s)
+  expect numbers(tab) != first
+}
+
+test "choosing a term while a pop quiz is being made drops the quiz" {
+  tab = open_tab("/")
+  click_each(tab, ["Terms", "Pop quiz: make up a new calendar"])
+  choose_term(tab, "Parallel Lives")
+  wait(1s)
+  expect tab.texts(css(".notebook h2")) == ["Parallel Lives"]
+}
