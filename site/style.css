@@ -17,7 +17,8 @@
 :root, body { background: var(--wall) }
 
 .school {
-  max-width: 88rem;
+  /* A short window gets a narrower board, so that the desk under it stays in view. */
+  max-width: clamp(68rem, 206dvh - 13rem, 100rem);
   margin: 0 auto;
   padding: 1rem 1.5rem 1.5rem;
 }
@@ -50,6 +51,8 @@ h1, h2, h3 { font-family: var(--font-heading) }
 }
 
 .desk {
+  position: sticky;
+  bottom: 0;
   display: flex;
   flex-wrap: wrap;
   align-items: center;
@@ -58,7 +61,7 @@ h1, h2, h3 { font-family: var(--font-heading) }
   outline: none;
   margin-top: 0.875rem;
   padding: 0.625rem 1.125rem;
-  background: var(--card);
+  background: light-dark(white, #2a2d2b);
   border-radius: 12px;
   box-shadow: 0 1px 4px #0002;
 }
@@ -112,3 +115,27 @@ main { display: grid; grid-template-columns: minmax(0, 1fr) 21rem; gap: 1.125rem
 .notebook :is(h2, h3, p) { margin: 0; line-height: 22px }
 .notebook h2 { font-size: 1.25rem }
 .notebook h3 { margin-top: 22px; font-size: 1rem; font-style: italic; color: #b5321f }
+
+@media (max-width: 64rem) {
+  main { grid-template-columns: minmax(0, 1fr) }
+  .notebook { height: auto; min-height: 0 }
+}
+
+@media (max-width: 44rem) {
+  :root { scroll-behavior: smooth; scroll-padding: 4rem 0 14rem }
+  .school { padding: 0.75rem 0.5rem }
+  .masthead { gap: 0.5rem; margin: 0 0.25rem 0.75rem }
+  .masthead h1 { font-size: 1.625rem }
+  .controls { gap: 0.375rem 0.5rem }
+  .blackboard { max-width: 28rem; margin: 0 auto; border-width: 5px }
+  .desk { margin-top: 0.5rem; padding: 0.5rem 0.625rem; gap: 0.375rem; box-shadow: 0 0 12px #0005 }
+  .desk h2 { font-size: 1.125rem }
+  .desk p { font-size: 0.875rem }
+  .desk .buttons { display: flex; flex-wrap: wrap; gap: 0.25rem; --gap: 0.25rem }
+  .desk button:not(.icon) { padding-inline: 0.5rem }
+  .desk .ghost svg { display: none }
+}
+
+@media (prefers-reduced-motion: reduce) {
+  *, ::before, ::after { animation: none !important; transition: none !important; scroll-behavior: auto !important }
+}

@@ -2,15 +2,10 @@ import icons { Icon }
 import site
 import widgets/tooltips
 import ./choices { Choices }
-import ./board { Board }
-import ./layout { Layout }
-import ./scene
+import ./blackboard { Blackboard }
 import ./scoreboard { Scoreboard }
 import ./timetable { Timetable }
-import ./targets { Ripple, Targets }
 import ./desk { Desk }
-import ./play
-import ./playback
 import ./notebook { Notebook }
 
 const config = site.Config { base: "./", wasm: ["site/src/heavy"] }
@@ -42,21 +37,4 @@ view Page() {
     if @is_choosing_term { <Timetable on.close={@is_choosing_term = false}/> }
     <tooltips.Tooltips/>
   </div>
-}
-
-view Blackboard() {
-  live grid = Layout { days: play.current.calendar.days, is_tall: false }
-  live shown = match playback.current {
-    some(showing) => showing.scene(playback.singled_out)
-    none => scene.forecast(play.previewed.calendar, play.previewed.steps)
-  }
-
-  <section class="blackboard">
-    <Board shown={@shown} grid={@grid}>
-      if play.played.moves.last() is some(move) {
-        <Ripple key={play.played.moves.size} move={move} grid={@grid}/>
-      }
-      if play.is_persons_turn { <Targets position={play.current} grid={@grid}/> }
-    </Board>
-  </section>
 }

@@ -1,4 +1,4 @@
-import test_tabs { css, open_tab }
+import test_tabs { css, open_blank_tab, open_tab, wait }
 import ./page_helpers { cards, has_route, numbers }
 
 with test_tabs
@@ -11,4 +11,39 @@ test "the first board numbers each date by the step at which it falls" {
   expect cards(tab, "stop") == ["Math", "Pottery", "Chess", "Poetry"]
   expect tab.count(css(".route")) == 10
   expect has_route(tab, "Museum to Poetry", "longest")
+}
+
+test "on a phone the term runs down the page, nothing overflows, and a tap makes a move" {
+  set_time_limit(120s)
+  tab = open_blank_tab()
+  tab.add_touch_screen()
+  tab.resize(360, 740)
+  tab.visit("/")
+  days = tab.bounding_boxes(css(".day"))
+  expect days[4].y > days[0].y + 300.0
+  expect not tab.overflows_horizontally(css("html"))
+  tab.tap("Put a date on Math (Mon 1)")
+  expect numbers(tab)[0] == "Math 4"
+  tab.resize(1280, 800)
+  wide_days = tab.bounding_boxes(css(".day"))
+  expect wide_days[4].x > wide_days[0].x + 300.0
+}
+
+test "the date under suspicion stays in view on a phone, and so does the newest reason on a laptop" {
+  set_time_limit(120s)
+  tab = open_tab("/")
+  tab.set_reduced_motion(true)
+  tab.resize(360, 740)
+  tab.click("Terms")
+  tab.click(css(".term", showing: "Finals Fortnight"))
+  tab.click("Rehearse")
+  wait(3s)
+  card = tab.bounding_boxes(css(".is-accused"))[0]
+  expect card.y > 0.0 and card.y + card.height < tab.bounding_box(css(".desk")).y
+
+  tab.resize(1100, 600)
+  tab.click("Skip to the verdict")
+  wait(1s)
+  expect tab.bounding_box(css(".survivors li:last-child"))
+    .overlaps(tab.bounding_box(css(".notebook")))
 }

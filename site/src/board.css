@@ -10,6 +10,8 @@
 .lane:nth-of-type(odd) rect { opacity: 0.07 }
 .lane text { fill: var(--lane); font-size: 11.5px; font-weight: 700; letter-spacing: 0.06em; text-transform: uppercase; opacity: 0.85 }
 
+.lane text.small { font-size: 10px }
+
 .rule { stroke: var(--chalk); opacity: 0.1 }
 .rule.weekend { stroke-width: 3; opacity: 0.25 }
 .day { fill: var(--chalk); font: italic 19px var(--font-heading) }

@@ -45,7 +45,7 @@ view Grid(grid: Layout) {
     label = grid.lane_label(lane)
     <g class="lane lane-{lane}">
       <rect x={area.corner.x} y={area.corner.y} width={area.size.x} height={area.size.y}/>
-      <text x={label.x} y={label.y}>{names.lanes[lane]}</text>
+      <text class.small={grid.is_tall} x={label.x} y={label.y}>{names.lanes[lane]}</text>
     </g>
   }
   for day in 0..grid.days {
@@ -61,6 +61,7 @@ view Grid(grid: Layout) {
 
 view StopCard(card: Card) {
   <g
+    id="stop-{card.spot.index()}"
     class="stop-card lane-{card.spot.lane} is-{card.look.name}"
     role="img"
     aria-label={card.tip}

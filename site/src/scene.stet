@@ -41,8 +41,9 @@ pub fn plain_card(calendar: Calendar, spot: Spot) -> Card {
   Card { spot, look, tip: "{name} is cut off: no open way through the term passes it." }
 }
 
+// The marked lines come last, so that they're drawn on top.
 pub fn lines(calendar: Calendar, marked: [Route], mark: LineLook) -> List<Line> {
-  calendar.routes().map(route => {
+  calendar.routes().sorted_by(route => marked.has(route)).map(route => {
     if calendar.link(route) == :closed { return Line { route, look: :closed } }
     if not calendar.is_in_use(route) { return Line { route, look: :unused } }
     Line { route, look: if marked.has(route) { mark } else { :open } }

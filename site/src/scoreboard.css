@@ -17,3 +17,11 @@ small { color: var(--muted-foreground); font-size: 0.8125rem }
 .step { color: white; background: #c5392a; border-radius: 50%; font: 700 13px / 22px var(--font-sans); text-align: center }
 
 @keyframes arrive { from { scale: 0 } }
+
+@media (max-width: 44rem) {
+  .scoreboard { grid-template-columns: 1fr 1fr; gap: 0.25rem; margin-bottom: 0.5rem }
+  .player { gap: 0.625rem; --portrait-size: 3.25rem }
+  .nameplate { font-size: 0.8125rem; line-height: 1.2 }
+  .nameplate b { font-size: 1.0625rem }
+  .tally { grid-area: 2 / 1 / 3 / 3; grid-template-columns: 1fr auto; justify-self: center }
+}

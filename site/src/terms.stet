@@ -33,7 +33,7 @@ pub const all: List<Term> = [
     steps_for_sale: 1,
   },
   Term {
-    title: "The Pottery Plot",
+    title: "The Museum Plot",
     moral: "Every route that's closed leaves fewer that can be.",
     sketch: "cTTccCC cCTTcTC ceaAaeC cTTTtTC",
     rounds: 3,

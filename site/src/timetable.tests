@@ -33,7 +33,7 @@ test "following the hints beats a ruthless opponent from either side" {
   tab = open_tab("/")
   tab.type("Opponent", "ruthless")
   tab.click(each("Teacher", "Class"))
-  for title in ["Permission Slips", "The Pottery Plot", "Parallel Lives"] {
+  for title in ["Permission Slips", "The Museum Plot", "Parallel Lives"] {
     follow_hints(tab)
     expect tab.texts(css(".result")) == ["You win"]
     tab.click("Next term")

@@ -1,0 +1,46 @@
+// Puts the game or its argument on the board, laid out to suit the window.
+import ./board { Board }
+import ./layout { Layout }
+import ./play
+import ./playback
+import ./scene
+import ./targets { Ripple, Targets }
+
+// This is the width at which the style sheets change to a phone's layout.
+fn is_narrow() -> Bool { Window.matches_media("(max-width: 44rem)") }
+
+pub view Blackboard() {
+  var is_tall = is_narrow()
+
+  task follow_window {
+    loop {
+      await Window.wait_for(["resize"])
+      @is_tall = is_narrow()
+    }
+  }
+
+  live grid = Layout { days: play.current.calendar.days, is_tall: @is_tall }
+  live shown = match playback.current {
+    some(showing) => showing.scene(playback.singled_out)
+    none => scene.forecast(play.previewed.calendar, play.previewed.steps)
+  }
+
+  live spotlight = @shown.cards.first_where(card => card.look is :accused | :surprise)?.spot
+
+  // A tall board doesn't fit on the screen, so the screen follows the argument up it.
+  task follow_argument {
+    run while @is_tall
+    restart on @spotlight
+
+    if @spotlight is some(spot) { Window.scroll_into_view("stop-{spot.index()}") }
+  }
+
+  <section class="blackboard">
+    <Board shown={@shown} grid={@grid}>
+      if play.played.moves.last() is some(move) {
+        <Ripple key={play.played.moves.size} move={move} grid={@grid}/>
+      }
+      if play.is_persons_turn { <Targets position={play.current} grid={@grid}/> }
+    </Board>
+  </section>
+}
