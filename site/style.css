@@ -5,6 +5,7 @@
 :root {
   --font-heading: "Iowan Old Style", "Palatino Linotype", Palatino, Georgia, "Liberation Serif", serif;
   --wall: light-dark(#f1e8d6, #191b1a);
+  --desk: light-dark(#ffffff, #2a2d2b);
   --slate: #1f3a34;
   --chalk: #f1f0e4;
   --paper: #fbf7ea;
@@ -61,7 +62,7 @@ h1, h2, h3 { font-family: var(--font-heading) }
   outline: none;
   margin-top: 0.875rem;
   padding: 0.625rem 1.125rem;
-  background: light-dark(white, #2a2d2b);
+  background: var(--desk);
   border-radius: 12px;
   box-shadow: 0 1px 4px #0002;
 }

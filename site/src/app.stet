@@ -1,19 +1,27 @@
 import icons { Icon }
 import site
+import widgets/shortcuts
 import widgets/tooltips
 import ./choices { Choices }
 import ./blackboard { Blackboard }
 import ./scoreboard { Scoreboard }
 import ./timetable { Timetable }
 import ./desk { Desk }
+import ./help { Help }
+import ./keys
 import ./notebook { Notebook }
 
 const config = site.Config { base: "./", wasm: ["site/src/heavy"] }
 
 view Page() {
   var is_choosing_term = false
+  var shows_help = false
+  var listener = shortcuts.Listener()
 
-  <div class="school">
+  <div
+    class="school"
+    on.keydown={if @listener.press(event, keys.commands) is some(id) { keys.perform(id) }}
+  >
     <header class="masthead">
       <hgroup>
         <h1>"The Exam " <em>"Nobody"</em> " Expects"</h1>
@@ -23,6 +31,9 @@ view Page() {
         <Choices/>
         <button on.click={@is_choosing_term = true}>
           <Icon name={icons.calendar_days}/>"Terms"
+        </button>
+        <button aria-label="How to play" on.click={@shows_help = true}>
+          <Icon name={icons.circle_question_mark}/><span class="wide-only">"How to play"</span>
         </button>
       </div>
     </header>
@@ -35,6 +46,7 @@ view Page() {
       <Notebook/>
     </main>
     if @is_choosing_term { <Timetable on.close={@is_choosing_term = false}/> }
+    if @shows_help { <Help on.close={@shows_help = false}/> }
     <tooltips.Tooltips/>
   </div>
 }

@@ -47,3 +47,11 @@ test "the date under suspicion stays in view on a phone, and so does the newest 
   expect tab.bounding_box(css(".survivors li:last-child"))
     .overlaps(tab.bounding_box(css(".notebook")))
 }
+
+test "pressing things at random never breaks the page" {
+  set_time_limit(120s)
+  tab = open_tab("/")
+  tab.click(each("Teacher", "Class", "Both", "Watch"))
+  tab.run_random_steps(60)
+  expect tab.count(css(".stop-card")) > 0
+}

@@ -127,7 +127,9 @@ pub fn make(move: Move) {
 }
 
 pub fn take_back() {
-  if @history.undo(edit @played) { clear_marks() }
+  if not @can_take_back { return }
+  @history.undo(edit @played)
+  clear_marks()
 }
 
 fn add(move: Move) {

@@ -1,0 +1,73 @@
+// The dialog that explains the paradox and the rules.
+import icons { Icon }
+import widgets/dialog
+import widgets/shortcuts
+import ./argument { argue }
+import ./keys
+import ./names { day_name }
+import ./sketch
+import ./wording
+
+pub view Help(on.close) {
+  <dialog.Dialog class="help" aria-label="How to play" on.close={on.close()}>
+    <header>
+      <h2>"How to play"</h2>
+      <button class="ghost icon" aria-label="Close" on.click={on.close()}>
+        <Icon name={icons.x}/>
+      </button>
+    </header>
+    <p>
+      "A teacher promises an exam that nobody will see coming. It can't be on Friday, says the class, since by then no other day is left. That makes Thursday the last day, so it can't be on Thursday either. But real pupils can only manage so many steps."
+    </p>
+    <ClassicWeek/>
+    <p>
+      "Here the calendar forks, and one date comes after another only if open routes lead to it. Each step rules out, all together, the dates that have no possible date after them."
+    </p>
+    <div class="sides">
+      <div>
+        <h3>"The teacher wins if a date survives"</h3>
+        <p><b>"Put a date"</b> " on a stop. You only have one or two."</p>
+        <p>
+          <b>"Fork"</b>
+          " through an empty space. The new stop joins the stops beside it, on the days before and after."
+        </p>
+      </div>
+      <div>
+        <h3>"The class wins if none does"</h3>
+        <p><b>"Buy a step,"</b> " which costs your turn. Only one or two are for sale."</p>
+        <p>
+          <b>"Close a route,"</b>
+          " as long as some way through the term is left. A date that no way passes is no longer possible."
+        </p>
+      </div>
+    </div>
+    <p>
+      "In each round the teacher and then the class make one move, or pass. After the last, the class argues."
+    </p>
+    <shortcuts.Sheet class="wide-only" commands={keys.commands}/>
+  </dialog.Dialog>
+}
+
+// This is the paradox as it's usually told, worked out by the same code as the game.
+view ClassicWeek() {
+  var steps: Int = 2
+  live week = sketch.draw("CCCCC")
+  live survivors = argue(@week, @steps).survivors
+
+  <figure>
+    <ol>
+      for date in @week.stops() key date.day {
+        <li class.ruled-out={not @survivors.has(date)}>{day_name(date.day)}</li>
+      }
+    </ol>
+    <input type="range" aria-label="Steps of reasoning" min="0" max="5" value={edit @steps}/>
+    <figcaption role="status">
+      "With {wording.steps(@steps)}, "
+      if @survivors.is_empty() {
+        "no surprise is possible."
+      } else {
+        "{wording.dates(@survivors.size)} can still surprise."
+      }
+    </figcaption>
+  </figure>
+}
