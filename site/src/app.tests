@@ -1,5 +1,5 @@
 import test_tabs { css, open_blank_tab, open_tab, wait }
-import ./page_helpers { cards, has_route, numbers }
+import ./page_helpers { cards, has_route, numbers, open_for_two }
 
 with test_tabs
 
@@ -54,4 +54,17 @@ test "pressing things at random never breaks the page" {
   tab.click(each("Teacher", "Class", "Both", "Watch"))
   tab.run_random_steps(60)
   expect tab.count(css(".stop-card")) > 0
+}
+
+// A day is 188 wide and a lane 104 high, under a margin of 40. A card is 68 wide.
+test "a route runs from one card's edge to the next's, and its button is in the middle" {
+  tab = open_for_two()
+  expect tab.attribute(css("g:has(> [aria-label^='Zoo'])"), "transform") == "translate(282.0 92.0)"
+  expect tab.attribute(css("[data-route='Math to Zoo']"), "d")
+    == "M 128.0 196.0 C 200.0 196.0 176.0 92.0 248.0 92.0"
+  expect tab.attribute("Fork through Biology (Wed 3)", "transform") == "translate(470.0 196.0)"
+  tab.click("Pass")
+  expect tab.attribute("Close Math to Zoo", "transform") == "translate(188.0 144.0)"
+  tab.click("Close Math to Zoo")
+  expect tab.attribute(css(".no-entry"), "transform") == "translate(188.0 144.0)"
 }

@@ -109,6 +109,10 @@ pub fn Hearing.caption(self) -> (Text, Text) {
       "“After {@names_at(step, "or")}, no possible date is left. We'd know that morning, so it would be no surprise.”",
     )
     :striking(step) => ("Step {step} of {steps}", "That rules out {@names_at(step, "and")}.")
+    :verdict if @calendar.possible_dates().is_empty() => (
+      "No surprise is possible",
+      "No way through the term passes a date, so there's nothing to argue about.",
+    )
     :verdict if @argument.survivors.is_empty() => (
       "No surprise is possible",
       "The class has argued every date away, using {@steps_used()} of its {wording.steps(steps)}.",

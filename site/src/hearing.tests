@@ -49,3 +49,12 @@ test "the board's numbers during play foretell the verdict" (seed: u32, steps: u
     }
   }
 }
+
+test "the verdict says how many steps it took, or that there was nothing to rule out" {
+  verdicts =
+    ["cCcCc", "ccccc"].map(sketch => Hearing { ..hear(sketch, 3), beat: :verdict }.caption().1)
+  expect verdicts == [
+    "The class has argued every date away, using 2 of its 3 steps.",
+    "No way through the term passes a date, so there's nothing to argue about.",
+  ]
+}

@@ -108,7 +108,9 @@ pub fn rehearse() {
 }
 
 pub fn ask_for_hint() {
-  if @is_persons_turn { @hint = :thinking }
+  if not @is_persons_turn { return }
+  @considered = none
+  @hint = :thinking
 }
 
 pub fn consider(move: Move) { @considered = move }

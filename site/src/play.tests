@@ -123,3 +123,11 @@ test "a hint that's still on its way is dropped by a move" {
   wait(1s)
   expect caption(tab)[0] == "Your move, Class"
 }
+
+test "a hint is shown even though the pointer is resting on another move" {
+  tab = open_for_two()
+  tab.hover("Put a date on Chess (Wed 3)")
+  tab.press("h")
+  wait(1s)
+  expect caption(tab)[0] == "Hint: Put a date on Math (Mon 1)"
+}
