@@ -1,7 +1,7 @@
 // The fight over the calendar. The teacher and the class take turns, and the teacher wins if a date
 // survives the class's argument once the turns have run out.
 import ./argument { stands }
-import ./calendar { Calendar, Route, Spot, lane_count }
+import ./calendar { Calendar, Link, Route, Spot, lane_count }
 import ./run_lemmas { any_survives_by_run, joins_up }
 import ./runs
 
@@ -99,6 +99,18 @@ pub fn Game.after(self, move: Move) -> Game {
     }
   }
 
+  claim if succeeds {
+    result.dates_left == @dates_left - (if move is :add_date(_) { 1 } else { 0 })
+  }
+
+  // On the class's turn, no route changes but the one that it closes.
+  claim if succeeds and @mover() == :class {
+    every route: Route {
+      result.calendar.link(route)
+        == (if move == :close(route) { Link.closed } else { @calendar.link(route) })
+    }
+  }
+
   if @is_over() { fail Refusal.game_over }
   if not may_play(@mover(), move) { fail Refusal.not_your_turn }
   turns_left = @turns_left - 1
@@ -139,11 +151,11 @@ pub fn Game.tries(self) -> List<Move> {
   }
 
   spots = @calendar.spots().filter(spot => @calendar.cell(spot) != :date)
-  spots.map(spot => if @calendar.cell(spot) == :stop {
-    Move.add_date(spot)
-  } else {
-    Move.add_fork(spot)
-  }) + [Move.pass]
+  spots.map(spot => teachers_move_at(@calendar, spot)) + [Move.pass]
+}
+
+fn teachers_move_at(calendar: Calendar, spot: Spot) -> Move {
+  if calendar.cell(spot) == :empty { :add_fork(spot) } else { :add_date(spot) }
 }
 
 fn with_date(take calendar: Calendar, spot: Spot) -> Calendar {

@@ -19,6 +19,7 @@ pub data Option { move: Move, game: Game, lead: Int }
 // Lists the moves that are allowed, starting with those that do most for the side to move.
 pub fn options(game: Game) -> List<Option> {
   claim every option in result { game.try_after(option.move) == option.game }
+  claim every option in result { option.lead == option.game.lead() }
   claim every option in result { option.game.turns_left < game.turns_left }
   claim every move: Move {
     if game.try_after(move) is not none { result.any(it => it.move == move) }
