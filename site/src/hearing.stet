@@ -62,10 +62,10 @@ pub fn Hearing.scene(self, singled_out: Spot?) -> Scene {
 
 fn Hearing.card(self, spot: Spot) -> Card {
   if not @calendar.is_possible(spot) { return scene.plain_card(@calendar, spot) }
-  found = @argument.eliminations.first_where(it => it.date == spot and it.step <= @steps_begun())
-  if found is some(elimination) {
-    step = elimination.step
-    tip = "{full_name(spot)} falls at step {step}. {reason(elimination)}"
+  begun = @steps_begun()
+  if @argument.eliminations.first_where(it => it.date == spot and it.step <= begun) is some(found) {
+    step = found.step
+    tip = "{full_name(spot)} falls at step {step}. {reason(found)}"
     return Card {
       spot,
       look: if @beat == :noticing(step) { :accused } else { :struck },
