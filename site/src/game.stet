@@ -162,7 +162,6 @@ fn with_date(take calendar: Calendar, spot: Spot) -> Calendar {
   if calendar.cell(spot) != :stop { fail Refusal.not_a_free_stop }
   calendar.set_cell(spot, :date)
   if not calendar.is_on_a_way(spot) { fail Refusal.out_of_reach }
-  proof joins_up(calendar, calendar.first_spot(), spot, calendar.last_spot())
   calendar
 }
 

@@ -33,8 +33,9 @@ pub proof fn survives_by_run(calendar: Calendar, date: Spot, steps: Int) {
 
   if run_from(calendar, date) > steps {
     later = next_date(calendar, next_on_run(calendar, date))
-    ends_unless_dead(calendar, later)
     joins_up(calendar, calendar.first_spot(), date, later)
+
+    // The next date on its longest run outlasts the earlier steps, and so shields it from this one.
     prove calendar.leads_to(date, later) and stands(calendar, later, steps - 1)
   }
 }
@@ -57,6 +58,8 @@ pub proof fn any_survives_by_run(calendar: Calendar, steps: Int) {
     date = next_date(calendar, first)
     ends_unless_dead(calendar, date)
     survives_by_run(calendar, date, steps)
+
+    // The first date on the longest run is one that survives.
     prove stands(calendar, date, steps)
   }
 }
@@ -95,19 +98,6 @@ spec fn next_date(calendar: Calendar, spot: Spot) -> Spot {
   if calendar.cell(spot) == :date { spot } else { next_date(calendar, next_on_run(calendar, spot)) }
 }
 
-proof fn onward_is_best(calendar: Calendar, spot: Spot, lanes: Int) {
-  require spot.day < calendar.days - 1 and 0 <= lanes <= lane_count
-  claim every lane in 0..lanes {
-    if calendar.is_open(spot.day, spot.lane, lane) {
-      best_onward(calendar, spot, lanes) >= run_from(calendar, Spot { day: spot.day + 1, lane })
-    }
-  }
-
-  decreases lanes
-
-  if lanes > 0 { onward_is_best(calendar, spot, lanes - 1) }
-}
-
 pub proof fn joins_up(calendar: Calendar, from: Spot, via: Spot, to: Spot) {
   claim if reaches(calendar, from, via) and reaches(calendar, via, to) {
     reaches(calendar, from, to)
@@ -129,16 +119,11 @@ proof fn ends_unless_dead(calendar: Calendar, spot: Spot) {
   decreases max_days - spot.day
 
   if spot.day >= calendar.days - 1 { return }
-  onward_is_best(calendar, spot, lane_count)
   prove every lane in 0..lane_count {
     next = Spot { day: spot.day + 1, lane }
     (run_from(calendar, next) != dead_end) == reaches(calendar, next, calendar.last_spot())
   } by {
     ends_unless_dead(calendar, Spot { day: spot.day + 1, lane })
-  }
-
-  if run_from(calendar, spot) != dead_end {
-    prove reaches(calendar, next_on_run(calendar, spot), calendar.last_spot())
   }
 }
 
@@ -154,7 +139,6 @@ proof fn runs_shrink(calendar: Calendar, spot: Spot, later: Spot) {
   decreases max_days - spot.day
 
   if spot.day >= later.day or later.day >= calendar.days { return }
-  onward_is_best(calendar, spot, lane_count)
   prove every lane in 0..lane_count {
     next = Spot { day: spot.day + 1, lane }
     if reaches(calendar, next, later) and run_from(calendar, later) != dead_end {

@@ -65,9 +65,7 @@ pub fn Solver.first_win(edit self, game: Game, choices: [Option]) -> Move? {
   claim terminates
   decreases (game.turns_left, 0)
 
-  for at, option in choices {
-    invariant every tried in choices[..at] { rightful_winner(tried.game) != game.mover() }
-
+  for option in choices {
     if @winner(option.game) == game.mover() { return option.move }
   }
 
