@@ -131,3 +131,13 @@ test "a hint is shown even though the pointer is resting on another move" {
   wait(1s)
   expect caption(tab)[0] == "Hint: Put a date on Math (Mon 1)"
 }
+
+test "a card's tip gives its step, and only the moves that are refused look it" {
+  tab = open_for_two()
+  expect tab.attribute(css("[aria-label^='Zoo']"), "data-tip")
+    == "Zoo (Tue 2) takes 3 steps to rule out, and the class has 2."
+  for label in ["Pass", "Close Math to Zoo", "Pass"] { tab.click(label) }
+
+  // Math to Drama and Band to Physics are now on every way, but Pottery and Chess aren't.
+  expect tab.count(css(".target")) == 6 and tab.count(css(".target.refused")) == 2
+}

@@ -2,6 +2,7 @@
 import ./calendar { Calendar, Length, Route, Spot }
 import ./names { full_name }
 import ./runs
+import ./wording
 
 // A possible date is doomed or safe during play, and has one of the last four looks in the
 // argument.
@@ -19,7 +20,7 @@ pub fn forecast(calendar: Calendar, steps: Int) -> Scene {
   cards = calendar.stops().map(spot => {
     if not calendar.is_possible(spot) { return plain_card(calendar, spot) }
     number = from_each[spot.index()]
-    tip = "{full_name(spot)} falls at step {number}, and the class has {steps}."
+    tip = "{full_name(spot)} takes {wording.steps(number)} to rule out, and the class has {steps}."
     Card { spot, look: if number > steps { :safe } else { :doomed }, number, tip }
   })
 

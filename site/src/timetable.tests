@@ -108,3 +108,34 @@ test "choosing a term while a pop quiz is being made drops the quiz" {
   wait(1s)
   expect tab.texts(css(".notebook h2")) == ["Parallel Lives"]
 }
+
+test "the opponent that's chosen is the one that plays" {
+  tab = open_tab("/")
+  choose_term(tab, "The Logic Club")
+  var replies = List<Text>()
+  for skill in ["sleepy", "ruthless"] {
+    tab.type("Opponent", skill)
+    tab.click("Pass")
+    wait(2s)
+    replies.push(tab.texts(css(".moves b"))[1])
+  }
+
+  expect replies == ["The class closed Physics to French.", "The class bought a step."]
+}
+
+test "a new term has nothing to take back" {
+  tab = open_for_two()
+  tab.click("Put a date on Math (Mon 1)")
+  choose_term(tab, "Parallel Lives")
+  expect tab.is_disabled("Take back") and tab.count(css(".moves li")) == 0
+}
+
+test "a term's tile shows its size and its calendar" {
+  tab = open_tab("/")
+  tab.click("Terms")
+  expect tab.texts(css(".term small"))[..3]
+    == ["5 days, 2 rounds", "6 days, 2 rounds", "7 days, 3 rounds"]
+  expect ["path", "circle", ".date"].map(
+    part => tab.count(css(".term:first-child .thumbnail {part}"))
+  ) == [10, 9, 5]
+}
