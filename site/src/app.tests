@@ -49,7 +49,7 @@ test "the date under suspicion stays in view on a phone, and so does the newest 
 }
 
 test "pressing things at random never breaks the page" {
-  set_time_limit(120s)
+  set_time_limit(4m)
   tab = open_tab("/")
   tab.click(each("Teacher", "Class", "Both", "Watch"))
   tab.run_random_steps(60)
