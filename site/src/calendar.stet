@@ -26,9 +26,16 @@ pub type Calendar {
   cells: [Cell; spot_count],
   links: [Link; spot_count * lane_count],
 }
+  // A route has a stop at each end.
+  claim every route: Route {
+    if @link(route) != :missing { @has_stop(route.from) and @has_stop(route.to) }
+  }
 
 // Makes a calendar with nothing on it.
 pub fn Calendar.new(days: Length) -> Calendar {
+  claim result.days == days
+  claim every spot: Spot { result.cell(spot) == :empty }
+
   Calendar { days, cells: [Cell.empty; spot_count], links: [Link.missing; spot_count * lane_count] }
 }
 
@@ -41,23 +48,55 @@ pub fn Calendar.last_spot(self) -> Spot { Spot { day: @days - 1, lane: classroom
 
 pub fn Calendar.cell(self, spot: Spot) -> Cell { @cells[spot.index()] }
 
+pub fn Calendar.has_stop(self, spot: Spot) -> Bool { @cell(spot) != :empty }
+
 pub fn Calendar.link(self, route: Route) -> Link {
   @links[link_index(route.from.day, route.from.lane, route.to.lane)]
 }
 
 pub fn Calendar.is_open(self, day: Day, from: Lane, to: Lane) -> Bool {
+  claim every route: Route {
+    if route.from == Spot { day, lane: from } and route.to.lane == to {
+      result == (@link(route) == :open)
+    }
+  }
+
   @links[link_index(day, from, to)] == :open
 }
 
-pub fn Calendar.set_cell(edit self, spot: Spot, cell: Cell) { @cells[spot.index()] = cell }
+pub fn Calendar.set_cell(edit self, spot: Spot, cell: Cell) {
+  proved require cell != :empty
+  claim every other: Spot {
+    @cell(other) == (if other == spot { cell } else { old @cell(other) })
+  }
+
+  claim @days == old @days and every route: Route { @link(route) == old @link(route) }
+
+  @cells[spot.index()] = cell
+}
 
 pub fn Calendar.set_link(edit self, route: Route, link: Link) {
+  proved require @has_stop(route.from) and @has_stop(route.to)
+  claim every other: Route {
+    @link(other) == (if other == route { link } else { old @link(other) })
+  }
+
+  claim @days == old @days and every spot: Spot { @cell(spot) == old @cell(spot) }
+
   @links[link_index(route.from.day, route.from.lane, route.to.lane)] = link
+}
+
+// This says that spots are listed by day and then by lane, so that none is there twice.
+pub spec fn is_in_order(spots: [Spot]) -> Bool {
+  every later in 0..spots.size {
+    every earlier in 0..later { spots[earlier].index() < spots[later].index() }
+  }
 }
 
 // Lists every spot, used or not, from the first day to the last.
 pub fn Calendar.spots(self) -> List<Spot> {
   claim every spot: Spot { result.has(spot) == (spot.day < @days) }
+  claim is_in_order(result)
 
   var spots = List<Spot>()
   for day in 0..@days {
@@ -67,7 +106,15 @@ pub fn Calendar.spots(self) -> List<Spot> {
   spots
 }
 
-pub fn Calendar.stops(self) -> List<Spot> { @spots().filter(spot => @cell(spot) != :empty) }
+pub fn Calendar.stops(self) -> List<Spot> {
+  claim every spot: Spot {
+    result.has(spot) == (spot.day < @days and @cell(spot) != :empty)
+  }
+
+  claim is_in_order(result)
+
+  @spots().filter(spot => @has_stop(spot))
+}
 
 // Lists the routes, open or closed, from the first day to the last.
 pub fn Calendar.routes(self) -> List<Route> {
@@ -143,13 +190,27 @@ pub fn Calendar.leads_to(self, spot: Spot, later: Spot) -> Bool {
   spot != later and @can_reach(spot, later)
 }
 
-pub fn Calendar.has_a_way(self) -> Bool { @can_reach(@first_spot(), @last_spot()) }
+// This defines a way that goes as far as `first`, and picks up again at `last`.
+pub spec fn has_way_through(calendar: Calendar, first: Spot, last: Spot) -> Bool {
+  reaches(calendar, Spot { day: 0, lane: classroom }, first)
+    and reaches(calendar, last, Spot { day: calendar.days - 1, lane: classroom })
+}
+
+pub fn Calendar.has_a_way(self) -> Bool {
+  claim result == has_way_through(self, @first_spot(), @first_spot())
+
+  @can_reach(@first_spot(), @last_spot())
+}
 
 pub fn Calendar.is_on_a_way(self, spot: Spot) -> Bool {
+  claim result == has_way_through(self, spot, spot)
+
   @can_reach(@first_spot(), spot) and @can_reach(spot, @last_spot())
 }
 
 pub fn Calendar.is_in_use(self, route: Route) -> Bool {
+  claim result == (@link(route) == :open and has_way_through(self, route.from, route.to))
+
   @link(route) == :open
     and @can_reach(@first_spot(), route.from)
     and @can_reach(route.to, @last_spot())
@@ -157,16 +218,25 @@ pub fn Calendar.is_in_use(self, route: Route) -> Bool {
 
 // The exam can only be held on a date that some way passes through.
 pub fn Calendar.is_possible(self, spot: Spot) -> Bool {
+  claim result == (@cell(spot) == :date and has_way_through(self, spot, spot))
+
   @cell(spot) == :date and @is_on_a_way(spot)
 }
 
 pub fn Calendar.possible_dates(self) -> List<Spot> {
   claim every spot: Spot { result.has(spot) == @is_possible(spot) }
+  claim is_in_order(result)
 
   @spots().filter(spot => @is_possible(spot))
 }
 
 // Lists the dates that no way passes through any more.
 pub fn Calendar.cut_off_dates(self) -> List<Spot> {
+  claim every spot: Spot {
+    result.has(spot) == (spot.day < @days and @cell(spot) == :date and not @is_possible(spot))
+  }
+
+  claim is_in_order(result)
+
   @spots().filter(spot => @cell(spot) == :date and not @is_on_a_way(spot))
 }
