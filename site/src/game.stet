@@ -9,6 +9,8 @@ pub type Side = teacher | class
 pub type Move = add_date(Spot) | add_fork(Spot) | close(Route) | buy_step | pass
 
 pub fn Side.rival(self) -> Side {
+  claim result != self
+
   if self == :teacher { :class } else { :teacher }
 }
 
@@ -40,6 +42,10 @@ pub type Game {
 
 pub fn Game.new(calendar: Calendar, rounds: u8, dates: u8, steps: u8, steps_for_sale: u8) -> Game {
   require calendar.has_a_way()
+  claim result.calendar == calendar and result.steps == steps
+  claim result.dates_left == dates and result.steps_for_sale == steps_for_sale
+  claim result.turns_left == 2 * rounds and result.mover() == :teacher
+  claim result.is_over() == (rounds == 0)
 
   Game { calendar, steps, steps_for_sale, dates_left: dates, turns_left: 2 * Int(rounds) }
 }
@@ -73,9 +79,19 @@ pub fn Game.leader(self) -> Side {
   if @lead() > 0 { :teacher } else { :class }
 }
 
+// This defines the routes that a fork adds: those between its spot and each stop that's in the same
+// lane or the next one over, on the day before or after.
+spec fn is_added_by_fork(calendar: Calendar, fork: Spot, route: Route) -> Bool {
+  -1 <= route.to.lane - route.from.lane <= 1
+    and (route.to == fork and calendar.cell(route.from) != :empty
+      or route.from == fork and calendar.cell(route.to) != :empty)
+}
+
 // Gives the game after a move, or fails with a Refusal.
 pub fn Game.after(self, move: Move) -> Game {
-  claim if succeeds { result.turns_left == @turns_left - 1 }
+  claim if succeeds {
+    result.turns_left == @turns_left - 1 and result.mover() != @mover()
+  }
 
   // Nobody is ever stuck without a move.
   claim if move == :pass and not @is_over() { succeeds }
@@ -108,6 +124,28 @@ pub fn Game.after(self, move: Move) -> Game {
     every route: Route {
       result.calendar.link(route)
         == (if move == :close(route) { Link.closed } else { @calendar.link(route) })
+    }
+  }
+
+  // On the teacher's turn, no route changes but those that a fork adds.
+  claim if succeeds and @mover() == :teacher {
+    every route: Route {
+      is_added = move is :add_fork(spot) and is_added_by_fork(@calendar, spot, route)
+      result.calendar.link(route) == (if is_added { Link.open } else { @calendar.link(route) })
+    }
+  }
+
+  // The only new stop is a fork's own, no stop is ever removed, and the term keeps its length.
+  claim if succeeds {
+    result.calendar.days == @calendar.days and every spot: Spot {
+      result.calendar.has_stop(spot) == (@calendar.has_stop(spot) or move == :add_fork(spot))
+    }
+  }
+
+  // No move by either side undoes a closure.
+  claim if succeeds {
+    every route: Route {
+      if @calendar.link(route) == :closed { result.calendar.link(route) == :closed }
     }
   }
 
