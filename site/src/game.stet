@@ -2,8 +2,13 @@
 // survives the class's argument once the turns have run out.
 import ./argument { stands }
 import ./calendar { Calendar, Link, Route, Spot, lane_count }
-import ./run_lemmas { any_survives_by_run, joins_up }
+import ./move_rules {
+  closure_leaves_a_way, fork_is_on_a_way, has_room_for_fork, has_way_round, is_added_by_fork,
+  is_allowed,
+}
+import ./run_lemmas { any_survives_by_run }
 import ./runs
+import ./way_lemmas { ignores_other_days, joins_up }
 
 pub type Side = teacher | class
 pub type Move = add_date(Spot) | add_fork(Spot) | close(Route) | buy_step | pass
@@ -39,6 +44,8 @@ pub type Game {
 }
   // Whatever the class closes, it still has to get through the term.
   claim @calendar.has_a_way()
+  // Each starts as a u8, so buying a step can't overflow.
+  claim @steps + @steps_for_sale <= 2 * u8.max_value()
 
 pub fn Game.new(calendar: Calendar, rounds: u8, dates: u8, steps: u8, steps_for_sale: u8) -> Game {
   require calendar.has_a_way()
@@ -79,16 +86,9 @@ pub fn Game.leader(self) -> Side {
   if @lead() > 0 { :teacher } else { :class }
 }
 
-// This defines the routes that a fork adds: those between its spot and each stop that's in the same
-// lane or the next one over, on the day before or after.
-spec fn is_added_by_fork(calendar: Calendar, fork: Spot, route: Route) -> Bool {
-  -1 <= route.to.lane - route.from.lane <= 1
-    and (route.to == fork and calendar.cell(route.from) != :empty
-      or route.from == fork and calendar.cell(route.to) != :empty)
-}
-
 // Gives the game after a move, or fails with a Refusal.
 pub fn Game.after(self, move: Move) -> Game {
+  claim succeeds == is_allowed(self, move)
   claim if succeeds {
     result.turns_left == @turns_left - 1 and result.mover() != @mover()
   }
@@ -168,19 +168,24 @@ pub fn Game.after(self, move: Move) -> Game {
 }
 
 pub fn Game.refusal(self, move: Move) -> Refusal? {
+  claim (result is none) == is_allowed(self, move)
+
   _ = @after(move) catch refusal { return refusal }
   none
 }
 
 // This is `after` for a caller that doesn't care why a move is refused.
 pub fn Game.try_after(self, move: Move) -> Game? {
+  claim if is_allowed(self, move) { result == @after(move) } else { result is none }
+  claim never panics
+
   @after(move) catch _ { return none }
 }
 
 // Lists what the side to move could try, some of which may be refused.
 pub fn Game.tries(self) -> List<Move> {
   claim every move: Move {
-    if @try_after(move) is not none { result.has(move) }
+    if is_allowed(self, move) { result.has(move) }
   }
 
   if @mover() == :class {
@@ -197,14 +202,20 @@ fn teachers_move_at(calendar: Calendar, spot: Spot) -> Move {
 }
 
 fn with_date(take calendar: Calendar, spot: Spot) -> Calendar {
+  claim succeeds == (old calendar.cell(spot) == :stop and old calendar.is_on_a_way(spot))
+
   if calendar.cell(spot) != :stop { fail Refusal.not_a_free_stop }
   calendar.set_cell(spot, :date)
+  proof ignores_other_days(old calendar, calendar, calendar.first_spot(), spot)
+  proof ignores_other_days(old calendar, calendar, spot, calendar.last_spot())
   if not calendar.is_on_a_way(spot) { fail Refusal.out_of_reach }
   calendar
 }
 
 // A fork is a new stop, which is joined to every stop beside it on the days before and after.
 fn with_fork(take calendar: Calendar, spot: Spot) -> Calendar {
+  claim succeeds == has_room_for_fork(old calendar, spot)
+
   if calendar.cell(spot) != :empty { fail Refusal.already_a_stop }
   if spot.day == 0 or spot.day >= calendar.days - 1 { fail Refusal.out_of_reach }
   calendar.set_cell(spot, :stop)
@@ -215,14 +226,18 @@ fn with_fork(take calendar: Calendar, spot: Spot) -> Calendar {
     if calendar.cell(to) != :empty { calendar.set_link(Route { from: spot, to }, :open) }
   }
 
+  proof fork_is_on_a_way(old calendar, calendar, spot)
   if not calendar.is_on_a_way(spot) { fail Refusal.out_of_reach }
   proof joins_up(calendar, calendar.first_spot(), spot, calendar.last_spot())
   calendar
 }
 
 fn without(take calendar: Calendar, route: Route) -> Calendar {
+  claim succeeds == (old calendar.is_in_use(route) and has_way_round(old calendar, route))
+
   if not calendar.is_in_use(route) { fail Refusal.unused_route }
   calendar.set_link(route, :closed)
+  proof closure_leaves_a_way(old calendar, calendar, route)
   if not calendar.has_a_way() { fail Refusal.last_way }
   calendar
 }

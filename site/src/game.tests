@@ -1,4 +1,4 @@
-import ./helpers { at, route, spots }
+import ./helpers { at, every_way, route, spots, tangle }
 import ./sketch { draw }
 
 fn start(sketch: Str) -> Game { Game(draw(sketch), 3, 1, 1, 1) }
@@ -68,4 +68,23 @@ test "every move that's allowed is among the tries" (move: Move, is_class: Bool)
   first = start("cTttcccccc ceeEcCeeec cccccctttc")
   game = if is_class { first.after(:pass) } else { first }
   if game.refusal(move) is none { expect game.tries().has(move) }
+}
+
+test "the class can close just the routes that some ways take and others don't" (seed: u32) {
+  calendar = tangle(seed)
+  if not calendar.has_a_way() { return }
+  game = Game(calendar, 1, 0, 0, 0).after(:pass)
+  ways = every_way(calendar)
+  for link in calendar.routes() {
+    through = ways.count(way => way.has(link.from) and way.has(link.to))
+    expected: Refusal? = if through == 0 {
+      :unused_route
+    } else if through == ways.size {
+      :last_way
+    } else {
+      none
+    }
+
+    expect game.refusal(:close(link)) == expected
+  }
 }

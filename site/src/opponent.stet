@@ -3,6 +3,7 @@
 import ./argument { stands }
 import ./calendar { Spot }
 import ./game { Game, Move }
+import ./move_rules { is_allowed }
 import ./run_lemmas { survives_by_run }
 import ./runs
 import ./search { Option, Solver, options, rightful_winner }
@@ -64,7 +65,7 @@ pub fn choose(game: Game, skill: Skill) -> Move {
   require not game.is_over()
 
   // The page never cheats.
-  claim game.try_after(result) is not none
+  claim is_allowed(game, result)
 
   // When it's ruthless, it never lets a won game slip.
   claim if skill == :ruthless and rightful_winner(game) == game.mover() {

@@ -2,6 +2,7 @@
 import ./argument { stands }
 import ./calendar { Calendar, Spot, lane_count, max_days, reaches }
 import ./runs { best_onward, dead_end, run_from }
+import ./way_lemmas { joins_up }
 
 // A date survives just when more dates lie on a run from it than the class has steps.
 pub proof fn survives_by_run(calendar: Calendar, date: Spot, steps: Int) {
@@ -96,22 +97,6 @@ spec fn next_date(calendar: Calendar, spot: Spot) -> Spot {
   decreases max_days - spot.day
 
   if calendar.cell(spot) == :date { spot } else { next_date(calendar, next_on_run(calendar, spot)) }
-}
-
-pub proof fn joins_up(calendar: Calendar, from: Spot, via: Spot, to: Spot) {
-  claim if reaches(calendar, from, via) and reaches(calendar, via, to) {
-    reaches(calendar, from, to)
-  }
-
-  decreases max_days - from.day
-
-  if from.day >= via.day { return }
-  prove every lane in 0..lane_count {
-    next = Spot { day: from.day + 1, lane }
-    if reaches(calendar, next, via) and reaches(calendar, via, to) { reaches(calendar, next, to) }
-  } by {
-    joins_up(calendar, Spot { day: from.day + 1, lane }, via, to)
-  }
 }
 
 proof fn ends_unless_dead(calendar: Calendar, spot: Spot) {

@@ -1,5 +1,6 @@
 // Plays a game out to its end in every way that matters, to see who wins it.
 import ./game { Game, Move, Side }
+import ./move_rules { is_allowed }
 
 // This defines the winner with best play: the side to move, if some move leaves it the winner.
 pub spec fn rightful_winner(game: Game) -> Side {
@@ -21,9 +22,7 @@ pub fn options(game: Game) -> List<Option> {
   claim every option in result { game.try_after(option.move) == option.game }
   claim every option in result { option.lead == option.game.lead() }
   claim every option in result { option.game.turns_left < game.turns_left }
-  claim every move: Move {
-    if game.try_after(move) is not none { result.any(it => it.move == move) }
-  }
+  claim every move: Move { result.any(it => it.move == move) == is_allowed(game, move) }
 
   var found = List<Option>()
   for move in game.tries() {
