@@ -1,5 +1,5 @@
 // The argument as it's acted out, one beat at a time.
-import ./argument { Argument, Elimination, argue }
+import ./argument { Argument, Elimination, argue, is_argument_about, stands }
 import ./calendar { Calendar, Spot }
 import ./game { Game }
 import ./names { full_name, name }
@@ -10,16 +10,58 @@ import ./wording
 // Each step takes two beats: the class notices the last dates, and then strikes them out together.
 pub type Beat = opening | noticing(Int) | striking(Int) | verdict
 
-pub data Hearing { calendar: Calendar, argument: Argument, beat: Beat }
+pub type Hearing {
+  pub readonly calendar: Calendar,
+  pub readonly argument: Argument,
+  pub beat: Beat,
+}
+  claim is_argument_about(@calendar, @argument)
 
 pub fn Hearing.new(game: Game) -> Hearing {
+  claim result.is_about(game) and result.beat == :opening
+
+  // The verdict goes to the side that the game names as its winner.
+  claim result.argument.survivors.is_empty() == (game.leader() == :class)
+
   Hearing { calendar: game.calendar, argument: argue(game.calendar, game.steps), beat: :opening }
 }
 
+pub fn Hearing.is_about(self, game: Game) -> Bool {
+  @calendar == game.calendar and @argument.steps == game.steps
+}
+
 // This is fewer than the class's steps if the dates run out first.
-pub fn Hearing.steps_used(self) -> Int { @argument.eliminations.last()?.step else 0 }
+pub fn Hearing.steps_used(self) -> Int {
+  claim 0 <= result <= @argument.steps
+  claim every it in @argument.eliminations { it.step <= result }
+  claim result == 0 or any it in @argument.eliminations { it.step == result }
+
+  @argument.eliminations.last()?.step else 0
+}
+
+// This numbers the beats in the order that they're acted out.
+spec fn Hearing.place_of(self, beat: Beat) -> Int {
+  match beat {
+    :opening => 0
+    :noticing(step) => 2 * step - 1
+    :striking(step) => 2 * step
+    :verdict => 2 * @steps_used() + 1
+  }
+}
+
+spec fn Hearing.has_beat(self, beat: Beat) -> Bool {
+  match beat {
+    :noticing(step) | :striking(step) => 1 <= step <= @steps_used()
+    else => true
+  }
+}
 
 pub fn Hearing.next_beat(self) -> Beat {
+  // No beat is skipped, and none is made up.
+  claim if @has_beat(@beat) {
+    @has_beat(result) and @place_of(result) == min(@place_of(@beat) + 1, @place_of(:verdict))
+  }
+
   match @beat {
     :opening if @steps_used() > 0 => :noticing(1)
     :noticing(step) => :striking(step)
@@ -29,6 +71,10 @@ pub fn Hearing.next_beat(self) -> Beat {
 }
 
 pub fn Hearing.previous_beat(self) -> Beat {
+  claim if @has_beat(@beat) {
+    @has_beat(result) and @place_of(result) == max(@place_of(@beat) - 1, 0)
+  }
+
   match @beat {
     :verdict if @steps_used() > 0 => :striking(@steps_used())
     :striking(step) => :noticing(step)
@@ -98,6 +144,11 @@ pub fn Hearing.excuse(self, survivor: Spot) -> Text {
 
 // Gives a headline for the beat, and a sentence to go under it.
 pub fn Hearing.caption(self) -> (Text, Text) {
+  claim if @beat == :verdict {
+    has_survivor = any date: Spot { stands(@calendar, date, @argument.steps) }
+    result.0 == (if has_survivor { "Surprise!" } else { "No surprise is possible" })
+  }
+
   steps = @argument.steps
   match @beat {
     :opening => (

@@ -46,7 +46,13 @@ live is_under_way = not @current.is_over() and playback.current is none and not 
 pub live is_persons_turn = @is_under_way and holds(@setup.seat, @current.mover())
 pub live is_pages_turn = @is_under_way and not @is_persons_turn
 pub live can_take_back = @history.can_undo() and not @is_making_quiz
-pub live has_won = @current.is_over() and lone_side(@setup.seat) == @current.leader()
+pub live has_won = @setup.seat.has_won(@current)
+
+// The argument that's acted out is always about the game on the board.
+tested claim if playback.current is some(showing) { showing.is_about(@current) }
+
+// No game ends without its argument.
+tested claim if @current.is_over() and not @is_making_quiz { playback.current is not none }
 
 // The board shows what a move would do before it's made.
 pub live previewed = if @considered is some(move) {

@@ -1,4 +1,6 @@
-import ./game { Side }
+import ./argument { stands }
+import ./calendar { Spot }
+import ./game { Game, Side }
 
 // This says which sides a person plays. The page plays the rest.
 pub table Seat | label: Str {
@@ -20,4 +22,13 @@ pub table lone_side(seat: Seat) -> Side? {
   :teacher => :teacher
   :class   => :class
   else     => none
+}
+
+// Says whether a person has beaten the page.
+pub fn Seat.has_won(self, game: Game) -> Bool {
+  spec has_survivor = any date: Spot { stands(game.calendar, date, game.steps) }
+  claim result
+    == (game.turns_left == 0 and self == (if has_survivor { Seat.teacher } else { :class }))
+
+  game.is_over() and lone_side(self) == game.leader()
 }
