@@ -18,7 +18,7 @@ pub data Elimination { date: Spot, step: Int, later: List<Spot> }
 pub data Argument { steps: Size, eliminations: List<Elimination>, survivors: List<Spot> }
 
 // A date that has fallen stays fallen.
-pub proof fn stays_fallen(calendar: Calendar, date: Spot, fewer: Int, more: Int) {
+proof fn stays_fallen(calendar: Calendar, date: Spot, fewer: Int, more: Int) {
   claim if 0 <= fewer <= more and stands(calendar, date, more) { stands(calendar, date, fewer) }
 }
 
@@ -60,6 +60,22 @@ pub spec fn is_argument_about(calendar: Calendar, argument: Argument) -> Bool {
     }
     and is_in_order(survivors)
     and is_in_step_order(eliminations)
+}
+
+// A date that falls within the class's steps is listed under the very step at which it falls.
+pub proof fn has_elimination(calendar: Calendar, argument: Argument, date: Spot, step: Int) {
+  require is_argument_about(calendar, argument)
+  require step <= argument.steps and falls_at(calendar, date, step)
+  claim argument.eliminations.any(it => it.date == date and it.step == step)
+
+  stays_fallen(calendar, date, 0, step - 1)
+  stays_fallen(calendar, date, step, argument.steps)
+  prove every it in argument.eliminations {
+    if it.date == date { it.step == step }
+  } by {
+    stays_fallen(calendar, date, step, it.step - 1)
+    stays_fallen(calendar, date, it.step, step - 1)
+  }
 }
 
 // Finds the dates that one step removes, which are those with none of the others after them.

@@ -1,5 +1,7 @@
 // The argument as it's acted out, one beat at a time.
-import ./argument { Argument, Elimination, argue, is_argument_about, stands }
+import ./argument {
+  Argument, Elimination, argue, falls_at, is_argument_about, is_explained, stands, has_elimination,
+}
 import ./calendar { Calendar, Spot }
 import ./game { Game }
 import ./names { full_name, name }
@@ -85,11 +87,77 @@ pub fn Hearing.previous_beat(self) -> Beat {
 
 // Counts the steps whose reasons have been given so far.
 pub fn Hearing.steps_begun(self) -> Int {
+  claim if @has_beat(@beat) { result == min((@place_of(@beat) + 1) / 2, @steps_used()) }
+
   match @beat {
     :opening => 0
     :noticing(step) | :striking(step) => step
     :verdict => @steps_used()
   }
+}
+
+// This is one step's entry in the notebook.
+pub data Finding { key step: Int, is_struck: Bool, eliminations: List<Elimination> }
+
+// Lists the reasons that have been given so far, step by step.
+pub fn Hearing.findings(self) -> List<Finding> {
+  claim result.size == max(@steps_begun(), 0) and every i, it in result { it.step == i + 1 }
+
+  // Under each step are just the dates that fall at it, each with a true reason.
+  claim every it in result { @is_true_finding(it) }
+
+  // By the verdict, no date has been ruled out without a reason in writing.
+  claim if @beat == :verdict {
+    every date: Spot {
+      if @calendar.is_possible(date) and not stands(@calendar, date, @argument.steps) {
+        is_written_up(result, date)
+      }
+    }
+  }
+
+  var findings = List<Finding>()
+  for done in 0..@steps_begun() {
+    invariant findings.size == done
+    invariant every i, it in findings { it.step == i + 1 and @is_true_finding(it) }
+
+    findings.push(@finding(done + 1))
+  }
+
+  prove every it in @argument.eliminations {
+    if it.step <= @steps_begun() { is_written_up(findings, it.date) }
+  } by {
+    prove findings[it.step - 1].eliminations.any(other => other.date == it.date)
+  }
+
+  findings
+}
+
+fn Hearing.finding(self, step: Int) -> Finding {
+  claim result.step == step and @is_true_finding(result)
+
+  prove every date: Spot {
+    if step <= @argument.steps and falls_at(@calendar, date, step) {
+      @argument.eliminations.any(it => it.date == date and it.step == step)
+    }
+  } by {
+    has_elimination(@calendar, @argument, date, step)
+  }
+
+  Finding { step, is_struck: @beat != :noticing(step), eliminations: @argument.removed_at(step) }
+}
+
+spec fn Hearing.is_true_finding(self, finding: Finding) -> Bool {
+  (step, eliminations) = (finding.step, finding.eliminations)
+  every it in eliminations { it.step == step and is_explained(@calendar, it) }
+    and every date: Spot {
+      if step <= @argument.steps and falls_at(@calendar, date, step) {
+        eliminations.any(it => it.date == date)
+      }
+    }
+}
+
+spec fn is_written_up(findings: [Finding], date: Spot) -> Bool {
+  any finding in findings { finding.eliminations.any(it => it.date == date) }
 }
 
 // Traces the routes onward from the dates under suspicion, or else from the one that's

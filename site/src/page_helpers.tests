@@ -10,6 +10,11 @@ pub fn numbers(tab: BrowserTab) -> List<Text> {
   List.filled_by(names.size, i => "{names[i]} {steps[i]}")
 }
 
+// Reads the names of the dates in those of the notebook's lists that match, such as ".ruled-out".
+pub fn written(tab: BrowserTab, lists: Str) -> List<Text> {
+  tab.texts(css(".notebook ul{lists} b")).map(heading => Text(heading.cut(' ').0))
+}
+
 pub fn has_route(tab: BrowserTab, name: Str, look: Str) -> Bool {
   tab.count(css(".route-{look}[data-route='{name}']")) == 1
 }

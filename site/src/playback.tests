@@ -1,5 +1,5 @@
-import test_tabs { BrowserTab, css, wait }
-import ./page_helpers { caption, cards, click_each, has_route, numbers, open_for_two }
+import test_tabs { BrowserTab, css, open_tab, wait }
+import ./page_helpers { caption, cards, click_each, has_route, numbers, open_for_two, written }
 
 with test_tabs
 
@@ -43,6 +43,79 @@ test "every date has its reason in the notebook" {
     "Still a surprise",
     "Math (Mon 1): It would take 4 steps to rule out, and the class has 3.",
   ]
+}
+
+// Six steps are the most that the class can have in any of the listed terms.
+fn finish_with_six_steps() -> BrowserTab {
+  tab = open_tab("/")
+  tab.click("Terms")
+  tab.click(css(".term", showing: "Finals Fortnight"))
+  tab.type("Opponent", "sleepy")
+  tab.click("Class")
+  for move in ["Buy a step", "Buy a step", "Pass", "Pass"] {
+    wait(2s)
+    tab.click(move)
+  }
+
+  tab
+}
+
+test "the notebook gives a reason at each of six steps" {
+  tab = finish_with_six_steps()
+  tab.click("Skip to the verdict")
+  expect tab.texts(css(".notebook :is(h3, li)")) == [
+    "Step 1",
+    "Camp (Wed 10): No exam date comes after it.",
+    "Step 2",
+    "Harbor (Tue 9): Only Camp comes after it, and that's already out.",
+    "Step 3",
+    "French (Mon 8): Only Harbor and Camp come after it, and they're already out.",
+    "Step 4",
+    "Art (Fri 5): Only French, Harbor and Camp come after it, and they're already out.",
+    "Step 5",
+    "Poetry (Thu 4): Only Art, French, Harbor and Camp come after it, and they're already out.",
+    "Step 6",
+    "Zoo (Tue 2): Only Poetry, Art, French, Harbor and Camp come after it, and they're already out.",
+    "Pottery (Wed 3): Only Poetry, Art, French, Harbor and Camp come after it, and they're already out.",
+    "Still a surprise",
+    "Math (Mon 1): It would take 8 steps to rule out, and the class has 6.",
+    "Drama (Tue 2): It would take 7 steps to rule out, and the class has 6.",
+  ]
+}
+
+test "at each beat, the board, the caption and the notebook name the same dates" {
+  tab = finish_with_six_steps()
+  falling: List<List<Text>> = [
+    ["Camp"],
+    ["Harbor"],
+    ["French"],
+    ["Art"],
+    ["Poetry"],
+    ["Zoo", "Pottery"],
+  ]
+  var fallen = List<Text>()
+  for done, names in falling {
+    tab.click("Next")
+    expect caption(tab) == [
+      "Step {done + 1} of 6",
+      "“After {names.join(" or ")}, no possible date is left. We'd know that morning, so it would be no surprise.”",
+    ]
+    expect cards(tab, "accused") == names and written(tab, ":not(.ruled-out)") == names
+    expect cards(tab, "struck").sorted() == fallen.sorted() and written(tab, ".ruled-out") == fallen
+
+    tab.click("Next")
+    fallen += names
+    expect caption(tab) == ["Step {done + 1} of 6", "That rules out {names.join(" and ")}."]
+    expect cards(tab, "accused").is_empty() and written(tab, ":not(.ruled-out)").is_empty()
+    expect cards(tab, "struck").sorted() == fallen.sorted() and written(tab, ".ruled-out") == fallen
+  }
+
+  tab.click("Next")
+  expect numbers(tab)
+    == ["Zoo 6", "Pottery 6", "Poetry 5", "Art 4", "French 3", "Harbor 2", "Camp 1"]
+  expect cards(tab, "surprise") == ["Math", "Drama"]
+  expect tab.attribute(css("[aria-label^='Art']"), "data-tip")
+    == "Art (Fri 5) falls at step 4. Only French, Harbor and Camp come after it, and they're already out."
 }
 
 test "dates on different branches fall together, and the class wins if none is left" {

@@ -19,10 +19,10 @@ pub view Reasons(showing: Hearing) {
       }
     </ul>
   }
-  for step in 1..=showing.steps_begun() {
-    <h3>"Step {step}"</h3>
-    <ul class="step-{step}" class.ruled-out={showing.beat != :noticing(step)}>
-      for elimination in showing.argument.removed_at(step) key elimination.date.index() {
+  for finding in showing.findings() {
+    <h3>"Step {finding.step}"</h3>
+    <ul class="step-{finding.step}" class.ruled-out={finding.is_struck}>
+      for elimination in finding.eliminations key elimination.date.index() {
         <Reason date={elimination.date} text={reason(elimination)}/>
       }
     </ul>
