@@ -78,6 +78,22 @@ pub proof fn has_elimination(calendar: Calendar, argument: Argument, date: Spot,
   }
 }
 
+// Partway through the argument, a possible date stands just when no step so far has listed it.
+pub proof fn stands_until_listed(calendar: Calendar, argument: Argument, date: Spot, steps: Int) {
+  require is_argument_about(calendar, argument)
+  require steps <= argument.steps and calendar.is_possible(date)
+  claim stands(calendar, date, steps)
+    == not argument.eliminations.any(it => it.date == date and it.step <= steps)
+
+  stays_fallen(calendar, date, steps, argument.steps)
+  prove every it in argument.eliminations {
+    if it.date == date { stands(calendar, date, steps) == (steps < it.step) }
+  } by {
+    stays_fallen(calendar, date, steps, it.step - 1)
+    stays_fallen(calendar, date, it.step, steps)
+  }
+}
+
 // Finds the dates that one step removes, which are those with none of the others after them.
 fn last_dates(calendar: Calendar, dates: [Spot]) -> List<Spot> {
   claim every date: Spot {

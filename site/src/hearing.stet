@@ -1,12 +1,13 @@
 // The argument as it's acted out, one beat at a time.
 import ./argument {
-  Argument, Elimination, argue, falls_at, is_argument_about, is_explained, stands, has_elimination,
+  Argument, Elimination, argue, falls_at, is_argument_about, is_explained, stands,
+  stands_until_listed, has_elimination,
 }
 import ./calendar { Calendar, Spot }
 import ./game { Game }
 import ./names { full_name, name }
 import ./runs
-import ./scene { Card, Scene }
+import ./scene { Card, CardLook, Scene, has_a_card_for_each_stop, is_true_plain_card }
 import ./wording
 
 // Each step takes two beats: the class notices the last dates, and then strikes them out together.
@@ -163,6 +164,9 @@ spec fn is_written_up(findings: [Finding], date: Spot) -> Bool {
 // Traces the routes onward from the dates under suspicion, or else from the one that's
 // `singled_out`.
 pub fn Hearing.scene(self, singled_out: Spot?) -> Scene {
+  claim has_a_card_for_each_stop(result.cards, @calendar)
+  claim every card in result.cards { @is_true_card(card) }
+
   cards = @calendar.stops().map(spot => @card(spot))
   suspects: List<Spot> = match singled_out {
     some(date) => [date]
@@ -174,9 +178,28 @@ pub fn Hearing.scene(self, singled_out: Spot?) -> Scene {
   Scene { days: @calendar.days, cards, lines: scene.lines(@calendar, onward, :traced) }
 }
 
+// A date is marked with its step once that step has begun, and no sooner. It's stamped as a
+// surprise just when it's left standing at the verdict.
+spec fn Hearing.is_true_card(self, card: Card) -> Bool {
+  date = card.spot
+  steps = if @beat == :verdict { @argument.steps } else { min(@steps_begun(), @argument.steps) }
+  if not @calendar.is_possible(date) { return is_true_plain_card(@calendar, card) }
+  if stands(@calendar, date, steps) {
+    return card.number is none
+      and card.look == (if @beat == :verdict { CardLook.surprise } else { :standing })
+  }
+
+  card.number is some(step)
+    and falls_at(@calendar, date, step)
+    and card.look == (if @beat == :noticing(step) { CardLook.accused } else { :struck })
+}
+
 fn Hearing.card(self, spot: Spot) -> Card {
+  claim result.spot == spot and @is_true_card(result)
+
   if not @calendar.is_possible(spot) { return scene.plain_card(@calendar, spot) }
   begun = @steps_begun()
+  proof stands_until_listed(@calendar, @argument, spot, min(begun, @argument.steps))
   if @argument.eliminations.first_where(it => it.date == spot and it.step <= begun) is some(found) {
     step = found.step
     tip = "{full_name(spot)} falls at step {step}. {reason(found)}"

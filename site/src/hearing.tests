@@ -1,4 +1,4 @@
-import ./helpers { tangle }
+import ./helpers { every_way, tangle }
 import ./sketch { draw }
 
 fn beats(take hearing: Hearing) -> List<Beat> {
@@ -57,4 +57,30 @@ test "the verdict says how many steps it took, or that there was nothing to rule
     "The class has argued every date away, using 2 of its 3 steps.",
     "No way through the term passes a date, so there's nothing to argue about.",
   ]
+}
+
+test "a reason's words name just the dates that follow it on some way" (seed: u32) {
+  calendar = tangle(seed)
+  if not calendar.has_a_way() { return }
+  ways = every_way(calendar)
+  for elimination in argue(calendar, 10).eliminations {
+    date = elimination.date
+    words = reason(elimination).replace(",", "").words().list().map(word => Text(word))
+    for spot in calendar.stops() {
+      follows = spot.day > date.day and ways.any(way => way.has(date) and way.has(spot))
+      expect words.has(name(spot)) == (follows and calendar.cell(spot) == :date)
+    }
+  }
+}
+
+test "a line shows whether its route is closed, and whether any way takes it" (seed: u32) {
+  calendar = tangle(seed)
+  ways = every_way(calendar)
+  lines = scene.lines(calendar, [], :traced)
+  expect lines.map(line => line.route) == calendar.routes()
+  for line in lines {
+    is_taken = ways.any(way => way.has(line.route.from) and way.has(line.route.to))
+    expect (line.look == :open) == is_taken
+    expect (line.look == :closed) == (calendar.link(line.route) == :closed)
+  }
 }

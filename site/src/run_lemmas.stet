@@ -1,5 +1,5 @@
 // These proofs show that counting runs gives the same verdict as the step-by-step argument.
-import ./argument { stands }
+import ./argument { falls_at, stands }
 import ./calendar { Calendar, Spot, lane_count, max_days, reaches }
 import ./runs { best_onward, dead_end, run_from }
 import ./way_lemmas { joins_up }
@@ -39,6 +39,16 @@ pub proof fn survives_by_run(calendar: Calendar, date: Spot, steps: Int) {
     // The next date on its longest run outlasts the earlier steps, and so shields it from this one.
     prove calendar.leads_to(date, later) and stands(calendar, later, steps - 1)
   }
+}
+
+// The number of dates on the longest run from a date is the step at which it falls.
+pub proof fn falls_at_its_run(calendar: Calendar, date: Spot) {
+  require calendar.is_possible(date)
+  claim falls_at(calendar, date, run_from(calendar, date))
+
+  ends_unless_dead(calendar, date)
+  survives_by_run(calendar, date, run_from(calendar, date) - 1)
+  survives_by_run(calendar, date, run_from(calendar, date))
 }
 
 // Some date survives just when the longest run of all has more dates than the class has steps.
