@@ -1,12 +1,12 @@
 // The fight over the calendar. The teacher and the class take turns, and the teacher wins if a date
 // survives the class's argument once the turns have run out.
 import ./argument { stands }
-import ./calendar { Calendar, Link, Route, Spot, lane_count }
+import ./calendar { Calendar, Link, Route, Spot, lane_count, max_days }
 import ./move_rules {
   closure_leaves_a_way, fork_is_on_a_way, has_room_for_fork, has_way_round, is_added_by_fork,
   is_allowed,
 }
-import ./run_lemmas { any_survives_by_run }
+import ./run_lemmas { any_survives_by_run, ends_unless_dead }
 import ./runs
 import ./way_lemmas { ignores_other_days, joins_up }
 
@@ -75,7 +75,22 @@ table may_play(side: Side, move: Move) -> Bool {
 pub fn Game.lead(self) -> Int {
   claim (result > 0) == any date: Spot { stands(@calendar, date, @steps) }
 
+  // It's how many more steps the class would need, or if it's negative, how many it could spare.
+  claim every steps: Size {
+    (steps < @steps + result) == any date: Spot { stands(@calendar, date, steps) }
+  }
+
+  claim -@steps <= result <= max_days
+
   proof any_survives_by_run(@calendar, @steps)
+  prove every steps: Size {
+    (steps < runs.run_from(@calendar, @calendar.first_spot()))
+      == any date: Spot { stands(@calendar, date, steps) }
+  } by {
+    any_survives_by_run(@calendar, steps)
+  }
+
+  proof ends_unless_dead(@calendar, @calendar.first_spot())
   runs.longest(@calendar) - @steps
 }
 

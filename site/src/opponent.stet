@@ -2,7 +2,7 @@
 // would survive the steps that the class has in that position.
 import ./argument { stands }
 import ./calendar { Spot }
-import ./game { Game, Move }
+import ./game { Game, Move, Side }
 import ./move_rules { is_allowed }
 import ./run_lemmas { survives_by_run }
 import ./runs
@@ -17,6 +17,8 @@ pub table Skill | label: Str | stars: Int | habit: Str {
 // Lists the dates that are worth something, which are those that outlast the class's steps.
 pub fn safe_dates(game: Game) -> List<Spot> {
   claim every date: Spot { result.has(date) == stands(game.calendar, date, game.steps) }
+  claim result.size
+    == game.calendar.possible_dates().count(date => stands(game.calendar, date, game.steps))
 
   prove every date: Spot {
     stands(game.calendar, date, game.steps)
@@ -29,22 +31,81 @@ pub fn safe_dates(game: Game) -> List<Spot> {
   game.calendar.possible_dates().filter(date => from_each[date.index()] > game.steps)
 }
 
-// Scores a move for the teacher. The later parts only break ties.
-fn worth(option: Option, skill: Skill) -> List<Int> {
-  after_reply = if skill == :sleepy { none } else { options(option.game).first()?.lead }
-  [
-    after_reply else option.lead,
-    option.lead,
-    safe_dates(option.game).size,
-    option.game.calendar.possible_dates().size,
-  ]
+// This scores a move for the teacher. The later parts only break ties.
+data Worth { lead_after_reply: Int, lead: Int, safe_dates: Int, possible_dates: Int }
+Worth is Ordered
+
+// This defines the lead that's left once the side to move has done the most that it can.
+spec fn is_lead_after_best_move(game: Game, lead: Int) -> Bool {
+  if game.is_over() { return lead == game.lead() }
+  any move: Move { game.try_after(move) is some(next) and next.lead() == lead }
+    and every move: Move {
+      if game.try_after(move) is some(next) {
+        if game.mover() == :teacher { next.lead() <= lead } else { next.lead() >= lead }
+      }
+    }
+}
+
+fn lead_after_reply(option: Option) -> Int {
+  claim is_lead_after_best_move(option.game, result)
+
+  replies = options(option.game)
+  prove option.game.is_over() or is_allowed(option.game, :pass)
+  prove every reply in replies {
+    option.game.try_after(reply.move) is some(next) and next.lead() == reply.lead
+  }
+
+  replies.first()?.lead else option.lead
+}
+
+fn worth(option: Option, skill: Skill) -> Worth {
+  spec game = option.game
+  spec dates = game.calendar.possible_dates()
+  claim result.lead == game.lead() and result.possible_dates == dates.size
+  claim result.safe_dates == dates.count(date => stands(game.calendar, date, game.steps))
+  claim if skill == :sleepy {
+    result.lead_after_reply == game.lead()
+  } else {
+    is_lead_after_best_move(game, result.lead_after_reply)
+  }
+
+  Worth {
+    lead_after_reply: if skill == :sleepy { option.lead } else { lead_after_reply(option) },
+    lead: option.lead,
+    safe_dates: safe_dates(option.game).size,
+    possible_dates: option.game.calendar.possible_dates().size,
+  }
+}
+
+fn Worth.to(self, side: Side) -> Worth {
+  Worth {
+    lead_after_reply: side.gain(@lead_after_reply),
+    lead: side.gain(@lead),
+    safe_dates: side.gain(@safe_dates),
+    possible_dates: side.gain(@possible_dates),
+  }
+}
+
+// The teacher likes the move that's worth most, and the class the one that's worth least.
+spec fn is_favorite(game: Game, skill: Skill, favorite: Option) -> Bool {
+  every other in options(game) {
+    if game.mover() == :teacher {
+      worth(favorite, skill) >= worth(other, skill)
+    } else {
+      worth(favorite, skill) <= worth(other, skill)
+    }
+  }
 }
 
 // Lists the moves that are allowed, starting with the one that this skill likes most.
 fn ranked(game: Game, skill: Skill) -> List<Option> {
   claim is_permutation(result, options(game))
+  claim if result.first() is some(first) { is_favorite(game, skill, first) }
+  claim if game.turns_left == 1 {
+    every option in result { result[0].lead <= option.lead }
+  }
 
-  options(game).sorted_by(option => worth(option, skill).map(part => -game.mover().gain(part)))
+  options(game).sorted_by(option => worth(option, skill).to(game.mover().rival()))
 }
 
 // Finds a move that wins whatever the other side does, if there is one.
@@ -72,6 +133,28 @@ pub fn choose(game: Game, skill: Skill) -> Move {
     game.try_after(result) is some(next) and rightful_winner(next) == game.mover()
   }
 
+  // Otherwise it plays the move that it values most.
+  claim if skill != :ruthless or rightful_winner(game) != game.mover() {
+    any option in options(game) { option.move == result and is_favorite(game, skill, option) }
+  }
+
+  // At any skill, a class that can win with the game's last move does.
+  claim if game.turns_left == 1 and rightful_winner(game) == :class {
+    game.try_after(result) is some(next) and next.leader() == :class
+  }
+
   if skill == :ruthless and winning_move(game) is some(move) { return move }
-  ranked(game, skill).first()?.move else Move.pass
+  choices = ranked(game, skill)
+  prove is_allowed(game, :pass)
+  prove if game.turns_left == 1 {
+    every option in choices {
+      (rightful_winner(option.game) == :class) == (option.lead <= 0)
+    }
+  }
+
+  prove if game.turns_left == 1 and rightful_winner(game) == :class {
+    any option in choices { rightful_winner(option.game) == :class }
+  }
+
+  choices.first()?.move else Move.pass
 }

@@ -32,6 +32,11 @@ test "a sharp teacher puts her date where the class can't go round it" {
   expect winning_move(game) == :add_date(at("c4"))
 }
 
+// A date on c1 or on c4 makes a run of three, but one on c4 keeps both c3 and t2 safe.
+test "between equal leads, the teacher takes the one that leaves more dates safe" (skill: Skill) {
+  expect choose(Game(draw("ccCcC cTtcC"), 1, 1, 2, 0), skill) == :add_date(at("c4"))
+}
+
 test "there's no winning move in a lost game, but the page still plays" {
   game = Game(draw("ccCcc ctttc"), 2, 1, 2, 1)
   expect winning_move(game) is none

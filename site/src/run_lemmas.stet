@@ -109,7 +109,7 @@ spec fn next_date(calendar: Calendar, spot: Spot) -> Spot {
   if calendar.cell(spot) == :date { spot } else { next_date(calendar, next_on_run(calendar, spot)) }
 }
 
-proof fn ends_unless_dead(calendar: Calendar, spot: Spot) {
+pub proof fn ends_unless_dead(calendar: Calendar, spot: Spot) {
   claim (run_from(calendar, spot) != dead_end) == reaches(calendar, spot, calendar.last_spot())
   decreases max_days - spot.day
 

@@ -15,14 +15,21 @@ pub spec fn rightful_winner(game: Game) -> Side {
 }
 
 // `lead` is the teacher's, once the move has been made.
-pub data Option { move: Move, game: Game, lead: Int }
+pub type Option { pub readonly move: Move, pub readonly game: Game, pub readonly lead: Int }
+  claim @lead == @game.lead()
 
 // Lists the moves that are allowed, starting with those that do most for the side to move.
 pub fn options(game: Game) -> List<Option> {
   claim every option in result { game.try_after(option.move) == option.game }
-  claim every option in result { option.lead == option.game.lead() }
-  claim every option in result { option.game.turns_left < game.turns_left }
+  claim every option in result { option.game.turns_left == game.turns_left - 1 }
   claim every move: Move { result.any(it => it.move == move) == is_allowed(game, move) }
+  claim every option in result {
+    if game.mover() == :teacher {
+      result[0].lead >= option.lead
+    } else {
+      result[0].lead <= option.lead
+    }
+  }
 
   var found = List<Option>()
   for move in game.tries() {
