@@ -1,15 +1,25 @@
 // Makes up new terms, and has the solver balance each one as finely as those in terms.stet.
 import random { Rng }
 import ./calendar { Calendar, classroom, lane_count }
+import ./game { Side }
 import ./runs
-import ./search { Solver }
+import ./search { Solver, rightful_winner }
 import ./sketch
 import ./terms { Term }
 
 const days = 8
 const ways = 3
 
+// This says that either side can force a win, from the start that's set up for it.
+spec fn is_balanced(term: Term) -> Bool {
+  every side: Side {
+    if term.start(side) returns game { rightful_winner(game) == side }
+  }
+}
+
 pub fn make_term(seed: u32) -> Term {
+  claim is_balanced(result)
+
   var rng = random.new(seed)
 
   // allow(may-not-terminate): Many random drawings are good ones, so one soon turns up.
@@ -42,21 +52,31 @@ fn is_worth_playing(calendar: Calendar) -> Bool {
 
 // Gives the class the most steps that the teacher can still beat, if that's at least one.
 fn balanced(drawing: Str) -> Term? {
+  claim if result is some(term) { is_balanced(term) }
+
   var solver = Solver(), best: Term? = none
-  for steps in 1..=days {
-    term = Term {
-      title: "Pop Quiz",
-      moral: "Nobody has seen this calendar before.",
-      sketch: drawing,
-      rounds: 3,
-      dates: 1,
-      steps: u8(steps),
-      steps_for_sale: 1,
+  for steps in 1..days + 1 {
+    invariant if best is some(last) {
+      last == quiz(drawing, u8(steps - 1))
+        and if last.start(:teacher) returns game { rightful_winner(game) == :teacher }
     }
 
-    if solver.winner(term.start(:teacher)) == :class { break }
+    term = quiz(drawing, u8(steps))
+    if solver.winner(term.start(:teacher)) == :class { return best }
     best = term
   }
 
-  best
+  none
+}
+
+fn quiz(drawing: Str, steps: u8) -> Term {
+  Term {
+    title: "Pop Quiz",
+    moral: "Nobody has seen this calendar before.",
+    sketch: drawing,
+    rounds: 3,
+    dates: 1,
+    steps,
+    steps_for_sale: 1,
+  }
 }

@@ -72,6 +72,10 @@ pub const all: List<Term> = [
 
 // Sets the term up so that `favored` can win it.
 pub fn Term.start(self, favored: Side) -> Game {
+  claim result.calendar == sketch.draw(@sketch) and result.turns_left == 2 * @rounds
+  claim result.steps == @steps + (if favored == :class { 1 } else { 0 })
+  claim result.dates_left == @dates and result.steps_for_sale == @steps_for_sale
+
   steps = if favored == :class { @steps + 1 } else { @steps }
   Game(sketch.draw(@sketch), @rounds, @dates, steps, @steps_for_sale)
 }
