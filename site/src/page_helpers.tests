@@ -27,6 +27,11 @@ pub fn open_for_two() -> BrowserTab {
   tab
 }
 
+pub fn choose_term(tab: BrowserTab, title: Str) {
+  tab.click("Terms")
+  tab.click(css(".term", showing: title))
+}
+
 pub fn click_each(tab: BrowserTab, labels: [Str]) {
   for label in labels { tab.click(label) }
 }

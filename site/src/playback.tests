@@ -1,5 +1,7 @@
 import test_tabs { BrowserTab, css, open_tab, wait }
-import ./page_helpers { caption, cards, click_each, has_route, numbers, open_for_two, written }
+import ./page_helpers {
+  caption, cards, choose_term, click_each, has_route, numbers, open_for_two, written,
+}
 
 with test_tabs
 
@@ -48,8 +50,7 @@ test "every date has its reason in the notebook" {
 // Six steps are the most that the class can have in any of the listed terms.
 fn finish_with_six_steps() -> BrowserTab {
   tab = open_tab("/")
-  tab.click("Terms")
-  tab.click(css(".term", showing: "Finals Fortnight"))
+  choose_term(tab, "Finals Fortnight")
   tab.type("Opponent", "sleepy")
   tab.click("Class")
   for move in ["Buy a step", "Buy a step", "Pass", "Pass"] {

@@ -1,12 +1,7 @@
 import test_tabs { BrowserTab, css, open_tab, wait }
-import ./page_helpers { caption, click_each, numbers, open_for_two }
+import ./page_helpers { caption, choose_term, click_each, numbers, open_for_two }
 
 with test_tabs
-
-fn choose_term(tab: BrowserTab, title: Str) {
-  tab.click("Terms")
-  tab.click(css(".term", showing: title))
-}
 
 fn follow_hints(tab: BrowserTab) {
   wait(2s)
