@@ -86,14 +86,19 @@ fn Worth.to(self, side: Side) -> Worth {
   }
 }
 
+// This defines which part of a score counts first.
+spec fn is_at_least(a: Worth, b: Worth) -> Bool {
+  if a.lead_after_reply != b.lead_after_reply { return a.lead_after_reply > b.lead_after_reply }
+  if a.lead != b.lead { return a.lead > b.lead }
+  if a.safe_dates != b.safe_dates { return a.safe_dates > b.safe_dates }
+  a.possible_dates >= b.possible_dates
+}
+
 // The teacher likes the move that's worth most, and the class the one that's worth least.
 spec fn is_favorite(game: Game, skill: Skill, favorite: Option) -> Bool {
   every other in options(game) {
-    if game.mover() == :teacher {
-      worth(favorite, skill) >= worth(other, skill)
-    } else {
-      worth(favorite, skill) <= worth(other, skill)
-    }
+    (its, others) = (worth(favorite, skill), worth(other, skill))
+    if game.mover() == :teacher { is_at_least(its, others) } else { is_at_least(others, its) }
   }
 }
 
