@@ -119,6 +119,20 @@ test "at each beat, the board, the caption and the notebook name the same dates"
     == "Art (Fri 5) falls at step 4. Only French, Harbor and Camp come after it, and they're already out."
 }
 
+test "left to itself, the argument goes through all six steps and names each survivor" {
+  tab = finish_with_six_steps()
+  wait(2500ms)
+  for step in 1..=6 {
+    expect caption(tab)[0] == "Step {step} of 6"
+    wait(2600ms + 1200ms)
+  }
+
+  expect caption(tab) == [
+    "Surprise! The teacher wins",
+    "The class is out of steps, and can't rule out Math or Drama.",
+  ]
+}
+
 test "dates on different branches fall together, and the class wins if none is left" {
   tab = open_for_two()
   click_each(tab, ["Pass", "Buy a step", "Pass", "Pass", "Next", "Next", "Next"])
@@ -151,6 +165,27 @@ test "pointing at a reason traces what comes after its date" {
   tab.click("Skip to the verdict")
   tab.hover(css(".step-2 li"))
   expect tab.count(css(".route-traced")) == 1 and has_route(tab, "Band to Physics", "traced")
+}
+
+test "a reason's trace leaves out the later routes of other branches" {
+  tab = finish_with_six_steps()
+  tab.click("Skip to the verdict")
+  tab.hover(css(".step-4 li"))
+  expect has_route(tab, "Art to French", "traced") and has_route(tab, "Camp to Hills", "traced")
+  expect has_route(tab, "Castle to Beach", "open") and has_route(tab, "Stars to Rowing", "open")
+}
+
+test "the board's numbers go past the class's steps" {
+  tab = finish_with_six_steps()
+  tab.click("Take back")
+  expect numbers(tab)[..3] == ["Math 8", "Zoo 6", "Drama 7"]
+  expect cards(tab, "safe") == ["Math", "Drama"]
+}
+
+test "a rehearsal is about the game as it stands, with the steps that have been bought" {
+  tab = open_for_two()
+  click_each(tab, ["Put a date on Math (Mon 1)", "Buy a step", "Rehearse", "Skip to the verdict"])
+  expect caption(tab) == ["Surprise!", "The class is out of steps, and can't rule out Math."]
 }
 
 test "a rehearsal costs no turn, and leaving the argument halfway stops it" {

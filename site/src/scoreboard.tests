@@ -1,5 +1,5 @@
 import test_tabs { BrowserTab, css, open_tab }
-import ./page_helpers { caption, click_each, open_for_two }
+import ./page_helpers { caption, cards, click_each, open_for_two }
 
 with test_tabs
 
@@ -32,6 +32,17 @@ test "the scoreboard follows the rounds, the supplies, the run and the steps" {
   expect pips(tab) == [4, 1, 3]
   click_each(tab, ["Pass", "Pass"])
   expect figures(tab)[1] == "Time's up"
+}
+
+test "pointing at a step previews it on the scoreboard and on the board" {
+  tab = open_for_two()
+  tab.click("Put a date on Math (Mon 1)")
+  tab.hover("Buy a step")
+  expect figures(tab)[3..] == ["The class has 3 steps", "0 steps for sale"]
+  expect cards(tab, "safe") == ["Math"]
+  tab.hover(css("h1"))
+  expect figures(tab)[3..] == ["The class has 2 steps", "1 step for sale"]
+  expect cards(tab, "safe") == ["Math", "Zoo", "Drama"]
 }
 
 test "the side that's ahead smiles, and a tie goes to the class" {

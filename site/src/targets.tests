@@ -4,7 +4,7 @@ import test_tabs { BrowserTab, css, open_tab, wait }
 import ./argument { argue }
 import ./game { Side }
 import ./names { name }
-import ./opponent { Skill, choose }
+import ./opponent { Skill, choose, winning_move }
 import ./page_helpers { caption, cards, choose_term, open_for_two, written }
 import ./search { options }
 import ./terms
@@ -27,6 +27,15 @@ fn expect_buttons_for_just_the_allowed_moves(tab: BrowserTab, game: Game) {
   }
 
   if game.mover() == :class { expect tab.is_enabled("Buy a step") == moves.has(:buy_step) }
+}
+
+fn expect_a_true_hint(tab: BrowserTab, game: Game) {
+  tab.click("Hint")
+  wait(1s)
+  expect caption(tab)[0] == match winning_move(game) {
+    some(move) => "Hint: {wording.command(move)}"
+    none => "No move wins by force"
+  }
 }
 
 // Gives the side that the argument leaves the winner.
@@ -53,6 +62,9 @@ test "in each term, the board offers the allowed moves, and the argument names t
   choose_term(tab, term.title)
   while not game.is_over() {
     expect_buttons_for_just_the_allowed_moves(tab, game)
+
+    // An earlier hint would make this test slow, and timetable.tests follows those.
+    if game.turns_left <= 4 { expect_a_true_hint(tab, game) }
     game = make_any_move(tab, game, edit rng)
   }
 

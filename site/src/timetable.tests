@@ -88,6 +88,8 @@ test "each pop quiz is new, can be won, and can be played again" {
   wait(1s)
   first = numbers(tab)
   follow_hints(tab)
+  expect tab.texts(css(".result")) == ["You win"]
+  expect tab.stored(:local, "exam-nobody-expects")?.contains("Pop Quiz") != true
   tab.click("Play again")
   expect numbers(tab) == first and tab.texts(css(".notebook h2")) == ["Pop Quiz"]
   follow_hints(tab)
@@ -116,6 +118,17 @@ test "the opponent that's chosen is the one that plays" {
   }
 
   expect replies == ["The class closed Physics to French.", "The class bought a step."]
+}
+
+test "a new opponent starts the same term again, and leaves you on your side" {
+  tab = open_for_two()
+  choose_term(tab, "Parallel Lives")
+  tab.click("Class")
+  wait(2s)
+  expect tab.count(css(".moves li")) == 1
+  tab.type("Opponent", "sleepy")
+  expect tab.count(css(".moves li")) == 0 and tab.texts(css(".notebook h2")) == ["Parallel Lives"]
+  expect tab.texts(css(".nameplate small")) == ["Sleepy computer", "You"]
 }
 
 test "a new term has nothing to take back" {
