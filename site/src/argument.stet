@@ -68,12 +68,10 @@ pub proof fn has_elimination(calendar: Calendar, argument: Argument, date: Spot,
   require step <= argument.steps and falls_at(calendar, date, step)
   claim argument.eliminations.any(it => it.date == date and it.step == step)
 
-  stays_fallen(calendar, date, 0, step - 1)
   stays_fallen(calendar, date, step, argument.steps)
   prove every it in argument.eliminations {
     if it.date == date { it.step == step }
   } by {
-    stays_fallen(calendar, date, step, it.step - 1)
     stays_fallen(calendar, date, it.step, step - 1)
   }
 }
@@ -86,12 +84,6 @@ pub proof fn stands_until_listed(calendar: Calendar, argument: Argument, date: S
     == not argument.eliminations.any(it => it.date == date and it.step <= steps)
 
   stays_fallen(calendar, date, steps, argument.steps)
-  prove every it in argument.eliminations {
-    if it.date == date { stands(calendar, date, steps) == (steps < it.step) }
-  } by {
-    stays_fallen(calendar, date, steps, it.step - 1)
-    stays_fallen(calendar, date, it.step, steps)
-  }
 }
 
 // Finds the dates that one step removes, which are those with none of the others after them.
@@ -128,7 +120,6 @@ pub fn argue(calendar: Calendar, steps: Size) -> Argument {
 
     removed = last_dates(calendar, standing)
     explained = removed.map(date => explain(calendar, dates, date, done + 1))
-    prove every it in explained { it.step == done + 1 and removed.has(it.date) }
     prove every it in explained { is_explained(calendar, it) }
     eliminations.extend(explained)
     standing = standing.filter(date => not removed.has(date))

@@ -117,12 +117,7 @@ pub fn Hearing.findings(self) -> List<Finding> {
   }
 
   var findings = List<Finding>()
-  for done in 0..@steps_begun() {
-    invariant findings.size == done
-    invariant every i, it in findings { it.step == i + 1 and @is_true_finding(it) }
-
-    findings.push(@finding(done + 1))
-  }
+  for done in 0..@steps_begun() { findings.push(@finding(done + 1)) }
 
   prove every it in @argument.eliminations {
     if it.step <= @steps_begun() { is_written_up(findings, it.date) }

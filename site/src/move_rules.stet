@@ -64,6 +64,8 @@ pub proof fn fork_is_on_a_way(before: Calendar, forked: Calendar, spot: Spot) {
   (first, last) = (before.first_spot(), before.last_spot())
   splits_on_day(forked, first, spot.day - 1, spot)
   splits_on_day(forked, spot, spot.day, last)
+
+  // The fork changes nothing on the way to it…
   prove every other: Spot {
     if other.day < spot.day {
       reaches(before, first, other) == reaches(forked, first, other)
@@ -72,6 +74,7 @@ pub proof fn fork_is_on_a_way(before: Calendar, forked: Calendar, spot: Spot) {
     ignores_other_days(before, forked, first, other)
   }
 
+  // …or on the way on from it.
   prove every other: Spot {
     if other.day > spot.day { reaches(before, other, last) == reaches(forked, other, last) }
   } by {
@@ -89,6 +92,8 @@ pub proof fn closure_leaves_a_way(before: Calendar, closed: Calendar, route: Rou
 
   (first, last) = (before.first_spot(), before.last_spot())
   splits_on_day(closed, first, route.from.day, last)
+
+  // The closure changes nothing before its own day, or after it.
   prove every other: Route {
     if other.from.day == route.from.day {
       reaches(before, first, other.from) == reaches(closed, first, other.from)

@@ -51,9 +51,6 @@ fn lead_after_reply(option: Option) -> Int {
 
   replies = options(option.game)
   prove option.game.is_over() or is_allowed(option.game, :pass)
-  prove every reply in replies {
-    option.game.try_after(reply.move) is some(next) and next.lead() == reply.lead
-  }
 
   replies.first()?.lead else option.lead
 }
@@ -150,7 +147,6 @@ pub fn choose(game: Game, skill: Skill) -> Move {
 
   if skill == :ruthless and winning_move(game) is some(move) { return move }
   choices = ranked(game, skill)
-  prove is_allowed(game, :pass)
   prove if game.turns_left == 1 {
     every option in choices {
       (rightful_winner(option.game) == :class) == (option.lead <= 0)

@@ -46,7 +46,7 @@ pub proof fn falls_at_its_run(calendar: Calendar, date: Spot) {
   require calendar.is_possible(date)
   claim falls_at(calendar, date, run_from(calendar, date))
 
-  ends_unless_dead(calendar, date)
+  // It survives one step fewer than its run, and not that many.
   survives_by_run(calendar, date, run_from(calendar, date) - 1)
   survives_by_run(calendar, date, run_from(calendar, date))
 }
