@@ -39,24 +39,31 @@ Where the brief is silent, these were decided:
 
 ## What's proved
 
-These hold for every calendar and every game, for calls that return.
+These hold for every calendar and every game, for calls that return. They're about the values that the page is given to draw. No proof covers a view or a handler.
 
 - **Rule 1.** The argument's survivors are exactly the dates that rule 1 leaves after the class's steps.
 - **Rule 2.** A date that comes after another is on a later day.
-- **Rule 3.** The opponent's score for a position favors the teacher just when a date would survive the steps that the class has there. The dates that it counts as safe are exactly the survivors. How it ranks moves from those figures is only tested.
-- **Rule 4.** Every possible date either survives or has an elimination. That records the step at which it falls, and lists exactly the possible dates after it, all of which fell earlier. Putting that into words on the page is only tested.
+- **Rule 3.** The opponent scores a move by the teacher's lead after the best reply (Sleepy doesn't look at replies), then the lead at once, then how many dates would survive, and then how many are possible. The lead is how many more steps the class would need. Each figure uses the steps that the class has in that position. The opponent plays the move that scores best for its side, unless it's Ruthless and has a forced win.
+- **Rule 4.** Every possible date either survives or has one elimination, and never both. That records the step at which it falls, and lists exactly the possible dates after it, all of which fell earlier. The notebook's list has, under each step so far, just the dates that fall at it, and by the verdict it has them all. The list of dates that are cut off is exact too. Wording a reason and drawing the list are only tested.
+- **The moves.** A move is accepted just when the rules above allow it, so there's always a way through the term, and the side to move can always pass. The teacher moves first, and the sides alternate.
+- **What a move changes.** A fork adds its one stop and the routes to the stops beside it. A date comes from the teacher's supply, and a step from those for sale. A closure closes its one route. Nothing else on the calendar changes, and no move reopens a route or rubs a date out.
+- **The verdict.** The argument that's made for a game is about that game's calendar and steps. It leaves a survivor, and its headline is "Surprise!", just when the game names the teacher as the winner. A person counts as having won just when the game is over and the verdict is for their side against the page. Stepping forward or back skips no beat.
+- **The cards.** During play, a date's number is the step at which it falls, and it's gold just when it would survive. In the argument, it's marked at that step and no sooner, and only survivors are stamped.
 - A date survives just when the longest run of dates from it is longer than the class's steps, and the quick count of those runs is right.
-- There's always a way through the term, and the side to move can always pass.
-- The class gains steps only by buying them, and changes no route but the one that it closes. Only the teacher adds dates, one at a time from a supply, and no move rubs one out.
-- The opponent only picks moves that the rules allow. The Ruthless one never lets a won game slip. The search behind Hint finds a winning move just when there is one.
+- The opponent considers every move that the rules allow, and picks no other. The Ruthless one never lets a won game slip, and at any skill the class takes a win that's there on the last move. The search behind Hint finds a winning move just when there is one.
+- Every pop quiz can be won from either side against best play. That making one comes to an end isn't proved.
 
 ## What's only tested
 
-- Which dates, forks and closures are allowed, and which routes a fork adds.
-- That each of the six terms can be won from either side against best play. Pop quizzes are balanced by the proved search, and a few of them are tested in the same way.
-- All that the page does and shows: the board's numbers and lines, the scoreboard, the notebook, the animation, the handlers, saving, and the layout on a phone.
+- That the argument on the page is always about the game on the board, and that a finished game always has one. These are two `tested claim`s in play.stet, which the page tests check after every event.
+- That the page hands the game on the board to the opponent, to Hint and to the cards. Whole games are played on the page beside the proved rules, comparing the buttons on offer, the page's moves, the hints, the notebook and the winner.
+- That each of the six terms can be won from either side against best play, and that a term's sketch is read as the right calendar.
+- Which reason is given for a refusal.
+- All that the page draws, words and does: the cards as they're drawn, the lines, the scoreboard, the notebook with up to six steps, the animation, the handlers, saving, and the layout on a phone.
 
-The argument, the runs and the search are also compared with slow, plain models on random calendars.
+The argument, the runs, the closures, the words of each reason and the search are also compared with slow, plain models on random calendars.
+
+Two rules are checked at run time, and panic if they're broken: that a term starts with a way through it, and that each move in a game's record is allowed when it's replayed.
 
     stet prove --thorough
     stet test --thorough --scripts    # some of the tests need Chromium
@@ -68,6 +75,7 @@ It's all in site/src.
 | Files | What they have |
 |-|-|
 | calendar, argument, game | The rules |
+| move_rules, way_lemmas | Which moves are allowed, stated apart from the code, and the proof that the two agree |
 | runs, run_lemmas | The quick count of runs, and the proof that it agrees with the argument |
 | search, opponent, heavy, transcript | How the page plays, which runs as Wasm in a worker |
 | sketch, terms, shuffle | The calendars |
