@@ -85,6 +85,10 @@ pub proof fn ignores_other_days(a: Calendar, b: Calendar, from: Spot, to: Spot) 
     a.is_open(from.day, from.lane, lane) == b.is_open(from.day, from.lane, lane)
       and reaches(a, next, to) == reaches(b, next, to)
   } by {
-    ignores_other_days(a, b, Spot { day: from.day + 1, lane }, to)
+    route = Route { from, to: Spot { day: from.day + 1, lane } }
+
+    // The two calendars agree on the first day's route, and by induction on the rest.
+    prove a.link(route) == b.link(route)
+    ignores_other_days(a, b, route.to, to)
   }
 }
