@@ -1,4 +1,4 @@
-import test_tabs { css, open_tab, wait }
+import test_tabs { css, open_tab, role, wait }
 import ./page_helpers { caption, cards, has_route, numbers, open_for_two }
 
 with test_tabs
@@ -140,4 +140,23 @@ test "a card's tip gives its step, and only the moves that are refused look it" 
 
   // Math to Drama and Band to Physics are now on every way, but Pottery and Chess aren't.
   expect tab.count(css(".target")) == 6 and tab.count(css(".target.refused")) == 2
+}
+
+test "the keyboard previews a step before it's bought, as the pointer does" {
+  tab = open_for_two()
+  tab.click("Put a date on Math (Mon 1)")
+  tab.focus("Buy a step")
+  expect cards(tab, "safe") == ["Math"]
+  expect caption(tab)[1]
+    == "The longest run would stay at 4 dates. Against 3 steps, 1 date would survive."
+  tab.focus("Hint")
+  expect cards(tab, "safe") == ["Math", "Zoo", "Drama"]
+}
+
+test "the keyboard finds out how the opponent plays, as the pointer does" {
+  tab = open_tab("/")
+  tab.focus("Watch")
+  tab.press("tab")
+  wait(1s)
+  expect tab.texts(role(:tooltip)) == ["Thinks about your best reply."]
 }
