@@ -19,9 +19,10 @@ pub view Choices() {
       }
     </div>
   </div>
-  <label class="choice" data-tip={play.setup.skill.habit}>
+  <label class="choice">
     "Opponent"
     <select
+      data-tip={play.setup.skill.habit}
       disabled={play.setup.seat == :both}
       value={play.setup.skill}
       on.change={play.start(Setup { ..play.setup, skill: value })}

@@ -142,6 +142,8 @@ view MoveButton(move: Move, ...button) {
     disabled={play.current.refusal(move) is not none}
     on.pointerenter={play.consider(move)}
     on.pointerleave={play.stop_considering(move)}
+    on.focus={play.consider(move)}
+    on.blur={play.stop_considering(move)}
     on.click={play.make(move)}
     ...
   >

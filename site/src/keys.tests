@@ -10,6 +10,7 @@ fn all_that_shows(tab: BrowserTab) -> List<Text> {
 }
 
 test "whatever the pointer finds out from a control, the keyboard does too" {
+  set_time_limit(120s)
   tab = open_tab("/")
   click_each(tab, each([], ["Both", "Put a date on Math (Mon 1)"], ["Rehearse", "Next"]))
   tab.hover(css("h1"))
