@@ -1,0 +1,26 @@
+// These run in Chromium, since they're about where things are on the screen.
+import test_tabs { css, wait }
+import ./page_helpers { caption, choose_term, open_for_two }
+
+with test_tabs
+
+test "a pointer that rests low on the button for a step stays on it" {
+  set_time_limit(120s)
+  tab = open_for_two()
+  tab.resize(600, 1200)
+  tab.click("Put a date on Math (Mon 1)")
+  before = tab.bounding_box("Buy a step")
+  tab.point_at("Buy a step", before.width / 2.0, before.height - 4.0)
+  expect tab.bounding_box("Buy a step") == before and caption(tab)[0] == "Buy a step"
+}
+
+test "a preview that lengthens the longest run doesn't push the board down" {
+  set_time_limit(120s)
+  tab = open_for_two()
+  choose_term(tab, "Finals Fortnight")
+  tab.resize(1280, 600)
+  before = tab.bounding_box(css(".board"))
+  tab.hover("Put a date on French (Mon 8)")
+  expect tab.bounding_box(css(".board")) == before
+  expect caption(tab)[0] == "Put a date on French (Mon 8)"
+}
