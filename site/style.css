@@ -67,7 +67,9 @@ h1, h2, h3 { font-family: var(--font-heading) }
   box-shadow: 0 1px 4px #0002;
 }
 
-.desk .caption { flex: 1 1 16rem }
+.desk .captions { flex: 1 1 16rem; display: grid; align-items: center }
+.desk .captions > * { grid-area: 1 / 1 }
+.desk .spacer { visibility: hidden }
 .desk h2 { margin: 0; font-size: 1.375rem }
 .desk p { margin: 0.125rem 0 0; font-size: 0.95rem; line-height: 1.35 }
 .desk .buttons { display: grid; justify-items: end; gap: 0.375rem; --gap: 0.375rem }

@@ -8,17 +8,20 @@ import ./wording
 
 pub view Desk() {
   <section class="desk" aria-label="Your desk" tabindex="-1">
-    <div class="caption" role="status">
-      if playback.current is some(showing) {
-        (headline, detail) = showing.caption()
-        <h2>
-          "{headline} "
-          if playback.is_at_verdict and play.current.is_over() { <Result/> }
-        </h2>
-        <p>{detail}</p>
-      } else {
-        <Prompt/>
-      }
+    <div class="captions">
+      <div class="caption" role="status">
+        if playback.current is some(showing) {
+          (headline, detail) = showing.caption()
+          <h2>
+            "{headline} "
+            if playback.is_at_verdict and play.current.is_over() { <Result/> }
+          </h2>
+          <p>{detail}</p>
+        } else {
+          <Prompt/>
+        }
+      </div>
+      if play.is_persons_turn { <Spacers/> }
     </div>
     <div class="buttons">
       if playback.current is none { <TurnButtons/> } else { <ArgumentButtons/> }
@@ -103,35 +106,52 @@ view Control(label: Str, icon: icons.Drawing, ...button) {
 }
 
 view Prompt() {
-  live mover = play.current.mover()
-
   if play.is_making_quiz {
     <h2 class="thinking">"Drawing up a calendar…"</h2>
   } else if play.is_pages_turn {
-    <h2 class="thinking">"The {@mover.name} is thinking…"</h2>
+    <h2 class="thinking">"The {play.current.mover().name} is thinking…"</h2>
   } else if play.considered is some(move) {
-    <h2>{wording.command(move)}</h2>
-    <p>{wording.consequence(play.current, move)}</p>
+    <Preview move={move}/>
   } else {
-    match play.hint {
-      none => {
-        <h2>"Your move, {wording.side_name(@mover)}"</h2>
-        <p>
-          if play.played.moves.last() is some(move) {
-            <b>"{wording.report(play.current.mover().rival(), move)} "</b>
-          }
-          {wording.advice(play.current)}
-        </p>
-      }
-      some(:thinking) => <h2 class="thinking">"Looking ahead…"</h2>
-      some(:play(move)) => {
-        <h2>"Hint: {wording.command(move)}"</h2>
-        <p>"After that you can force a win, whatever the other side does."</p>
-      }
-      some(:hopeless) => {
-        <h2>"No move wins by force"</h2>
-        <p>"Unless the other side slips, this one is lost."</p>
-      }
+    <Advice/>
+  }
+}
+
+// These lie unseen under the caption, so the desk is as tall as its tallest caption needs. A
+// preview that resized it would move a button out from under the pointer.
+view Spacers() {
+  <div class="spacer"><Advice/></div>
+  for index, move in play.current.tries() key index {
+    <div class="spacer"><Preview move={move}/></div>
+  }
+}
+
+view Preview(move: Move) {
+  <h2>{wording.command(move)}</h2>
+  <p>{wording.consequence(play.current, move)}</p>
+}
+
+view Advice() {
+  live mover = play.current.mover()
+
+  match play.hint {
+    none => {
+      <h2>"Your move, {wording.side_name(@mover)}"</h2>
+      <p>
+        if play.played.moves.last() is some(move) {
+          <b>"{wording.report(@mover.rival(), move)} "</b>
+        }
+        {wording.advice(play.current)}
+      </p>
+    }
+    some(:thinking) => <h2 class="thinking">"Looking ahead…"</h2>
+    some(:play(move)) => {
+      <h2>"Hint: {wording.command(move)}"</h2>
+      <p>"After that you can force a win, whatever the other side does."</p>
+    }
+    some(:hopeless) => {
+      <h2>"No move wins by force"</h2>
+      <p>"Unless the other side slips, this one is lost."</p>
     }
   }
 }

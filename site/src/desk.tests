@@ -10,7 +10,7 @@ with test_tabs
 test "a pointer that rests low on the button for a step stays on it" {
   set_time_limit(120s)
   tab = open_for_two()
-  tab.resize(600, 1200)
+  tab.resize(600, 1400)
   tab.click("Put a date on Math (Mon 1)")
   before = tab.bounding_box("Buy a step")
   tab.point_at("Buy a step", before.width / 2.0, before.height - 4.0)

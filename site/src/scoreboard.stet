@@ -38,7 +38,7 @@ view Player(side: Side, supply: Str) {
 view Tally(position: Game) {
   live run = runs.longest(position.calendar)
 
-  <div class="tally">
+  <div class="tally" style.--pips={max(@run, position.steps)}>
     <small class="round">{wording.round(play.current, play.setup.term.rounds)}</small>
     <div class="pips" aria-hidden="true">
       for number in reverse 1..=@run { <i class="date" class.safe={number > position.steps}></i> }
