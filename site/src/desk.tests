@@ -51,3 +51,22 @@ test "in any window, no preview moves the board, the desk or a button" {
     game = best.game
   }
 }
+
+test "in a short window, the desk doesn't hide the move that has the focus" {
+  set_time_limit(120s)
+  tab = open_for_two()
+  tab.resize(1280, 600)
+  tab.focus("Put a date on Pottery (Wed 3)")
+  tab.press("tab")
+  expect tab.is_focused("Put a date on Chess (Wed 3)")
+  expect not tab.bounding_box(css(":focus")).overlaps(tab.bounding_box(css(".desk")))
+}
+
+test "on a phone that's on its side, the desk doesn't hide the date under suspicion" {
+  set_time_limit(120s)
+  tab = open_for_two()
+  tab.click("Rehearse")
+  tab.resize(844, 390)
+  wait(3s)
+  expect not tab.bounding_box(css(".is-accused")).overlaps(tab.bounding_box(css(".desk")))
+}
