@@ -1,5 +1,5 @@
 // These run in Chromium, since they're about where things are on the screen.
-import test_tabs { css, wait }
+import test_tabs { BrowserTab, css, wait }
 import ./game { Side }
 import ./page_helpers { caption, choose_term, open_for_two }
 import ./search { options }
@@ -69,4 +69,34 @@ test "on a phone that's on its side, the desk doesn't hide the date under suspic
   tab.resize(844, 390)
   wait(3s)
   expect not tab.bounding_box(css(".is-accused")).overlaps(tab.bounding_box(css(".desk")))
+}
+
+fn is_in_sight(tab: BrowserTab, selector: Str) -> Bool {
+  box = tab.bounding_boxes(css(selector))[0]
+  box.y >= 0.0 and box.y + box.height <= tab.bounding_box(css(".desk")).y
+}
+
+test "in any window, each move is in sight while it has the focus, and so is each step" {
+  set_time_limit(4m)
+  (width, height) = each((320, 640), (667, 375), (844, 390), (1030, 500), (1280, 600))
+  tab = open_for_two()
+  tab.set_reduced_motion(true)
+  choose_term(tab, "The Logic Club")
+  tab.resize(width, height)
+  tab.click("Pass")
+  tab.focus("How to play")
+  for _ in 0..tab.count(css(".target")) {
+    tab.press("tab")
+    expect is_in_sight(tab, ".target:focus")
+  }
+
+  tab.click("Rehearse")
+  for _ in 1..=2 {
+    tab.press("right")
+    expect is_in_sight(tab, ".is-accused")
+    tab.press("right")
+  }
+
+  tab.press("right")
+  expect is_in_sight(tab, ".is-surprise")
 }
