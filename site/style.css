@@ -17,6 +17,9 @@
 
 :root, body { background: var(--wall) }
 
+/* Whatever is scrolled into view has to clear the desk, which sticks to the bottom of the window. */
+:root { scroll-padding: 1rem 0 9rem }
+
 .school {
   /* A short window gets a narrower board, so that the desk under it stays in view. */
   max-width: clamp(68rem, 206dvh - 13rem, 100rem);

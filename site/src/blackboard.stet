@@ -27,9 +27,8 @@ pub view Blackboard() {
 
   live spotlight = @shown.cards.first_where(card => card.look is :accused | :surprise)?.spot
 
-  // A tall board doesn't fit on the screen, so the screen follows the argument up it.
+  // The board may not fit above the desk, so the screen follows the argument across it.
   task follow_argument {
-    run while @is_tall
     restart on @spotlight
 
     if @spotlight is some(spot) { Window.scroll_into_view("stop-{spot.index()}") }
