@@ -1,5 +1,5 @@
 import test_tabs { css, open_blank_tab, open_tab, wait }
-import ./page_helpers { cards, has_route, numbers, open_for_two }
+import ./page_helpers { cards, click_each, has_route, numbers, open_for_two }
 
 with test_tabs
 
@@ -67,4 +67,16 @@ test "a route runs from one card's edge to the next's, and its button is in the 
   expect tab.attribute("Close Math to Zoo", "transform") == "translate(188.0 144.0)"
   tab.click("Close Math to Zoo")
   expect tab.attribute(css(".no-entry"), "transform") == "translate(188.0 144.0)"
+}
+
+// The scissors for Zoo to Museum are at (83, 220), and are drawn with a radius of 12.5.
+test "on a phone, the edge of a route's scissors doesn't close the route beside it" {
+  set_time_limit(120s)
+  tab = open_for_two()
+  click_each(tab, ["Fork through History (Tue 2)", "Pass", "Fork through Biology (Wed 3)"])
+  tab.resize(390, 1400)
+  tab.point_at(css(".board"), 94.0, 220.0)
+  tab.pointer_down()
+  tab.pointer_up()
+  expect tab.attribute(css(".route-closed"), "data-route") == "Zoo to Museum"
 }
