@@ -100,3 +100,28 @@ test "the page's moves are those for the steps that the class really has, on eit
   expect tab.texts(css(".result"))
     == [if winner == side { "You win" } else { "The {winner.name} wins" }]
 }
+
+test "however the teacher tangles the routes, no point is in reach of two pairs of scissors" {
+  set_time_limit(120s)
+  tab = open_for_two()
+  tab.resize(each(390, 1280), 1400)
+  for term in terms.all {
+    choose_term(tab, term.title)
+    var game = term.start(:teacher)
+    while not game.is_over() {
+      tangle = options(game).max_by(it => it.game.calendar.routes().size) else panic("it can pass")
+      tab.click(wording.command(tangle.move))
+      circles = tab.bounding_boxes(css(".reach"))
+      for i, a in circles {
+        for b in circles[..i] {
+          (across, down) =
+            (a.x - b.x + (a.width - b.width) / 2.0, a.y - b.y + (a.height - b.height) / 2.0)
+          expect (across * across + down * down).sqrt() >= (a.width + b.width) / 2.0
+        }
+      }
+
+      tab.click("Pass")
+      game = tangle.game.after(:pass)
+    }
+  }
+}
