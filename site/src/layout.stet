@@ -7,9 +7,14 @@ pub const card_height = 58.0
 // This is the room for the names of the days and the lanes.
 const margin = 40.0
 
+// A route's button reaches further than it's drawn, so that a finger can hit it.
+const max_reach = 19.0
+
 pub data Point { x: F64, y: F64 }
 
 pub fn Point.text(self) -> Text { "{@x.to_fixed(1)} {@y.to_fixed(1)}" }
+
+fn Point.distance_to(self, other: Point) -> F64 { (@x - other.x).hypot(@y - other.y) }
 
 pub data Area { corner: Point, size: Point }
 
@@ -103,4 +108,17 @@ pub fn Layout.handle(self, route: Route, routes: [Route]) -> Point {
   }
 
   handle
+}
+
+// Says how far from its handle a route's button can be pressed, which is never as far as halfway to
+// another's.
+pub fn Layout.reach(self, route: Route, routes: [Route]) -> F64 {
+  own = @handle(route, routes)
+  var reach = max_reach
+  for other in routes {
+    if other == route or other.from.day != route.from.day { continue }
+    reach = min(reach, 0.49 * own.distance_to(@handle(other, routes)))
+  }
+
+  reach
 }

@@ -12,4 +12,7 @@ test "no two routes' buttons overlap, even where the routes cross" (days: Length
       expect (a.x - b.x).abs() >= 26.0 or (a.y - b.y).abs() >= 26.0
     }
   }
+
+  // Each can be pressed as far out as it's drawn.
+  expect routes.all(route => Layout { days, is_tall }.reach(route, routes) >= 13.25)
 }

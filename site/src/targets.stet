@@ -22,7 +22,7 @@ pub view Targets(position: Game, grid: Layout) {
         <Icon class="fork" name={icons.split} x="-10" y="-10" width="20" height="20"/>
       </Target>
       :close(route) => <Target move={move} at={grid.handle(route, @routes)} is_allowed={is_allowed}>
-        <circle class="reach" r="19"/>
+        <circle class="reach" r={grid.reach(route, @routes)}/>
         <circle class="knob" r="12.5"/>
         <Icon
           class="tool"

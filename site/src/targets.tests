@@ -114,9 +114,9 @@ test "however the teacher tangles the routes, no point is in reach of two pairs 
       circles = tab.bounding_boxes(css(".reach"))
       for i, a in circles {
         for b in circles[..i] {
-          (across, down) =
-            (a.x - b.x + (a.width - b.width) / 2.0, a.y - b.y + (a.height - b.height) / 2.0)
-          expect (across * across + down * down).sqrt() >= (a.width + b.width) / 2.0
+          across = a.x - b.x + (a.width - b.width) / 2.0
+          down = a.y - b.y + (a.height - b.height) / 2.0
+          expect across.hypot(down) >= (a.width + b.width) / 2.0
         }
       }
 
