@@ -216,3 +216,15 @@ test "the page can play both sides through to a verdict" {
   tab.click("Play again")
   expect caption(tab) == ["The teacher is thinking…"]
 }
+
+test "the page says what its last move was, before the argument begins" {
+  tab = open_tab("/")
+  tab.click("Put a date on Poetry (Thu 4)")
+  wait(2s)
+  tab.click("Pass")
+  wait(2s)
+  expect caption(tab) == [
+    "The class makes its case",
+    "The class bought a step. It has 3 steps to rule out 3 dates, working backward from the end of term.",
+  ]
+}
