@@ -91,9 +91,9 @@ test "the page's moves are those for the steps that the class really has, on eit
     move = choose(game, skill)
     game = game.after(move)
     wait(2s)
-    if not game.is_over() {
-      expect tab.texts(css(".moves b")).last() == wording.report(side.rival(), move)
-    }
+    told = wording.report(side.rival(), move)
+    expect tab.texts(css(".caption b")) == [told]
+    if not game.is_over() { expect tab.texts(css(".moves b")).last() == told }
   }
 
   winner = expect_the_whole_argument(tab, game)
