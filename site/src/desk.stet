@@ -16,7 +16,10 @@ pub view Desk() {
             "{headline} "
             if playback.is_at_verdict and play.current.is_over() { <Result/> }
           </h2>
-          <p>{detail}</p>
+          <p>
+            if playback.is_at_start and play.current.is_over() { <LastMove/> }
+            {detail}
+          </p>
         } else {
           <Prompt/>
         }
@@ -132,17 +135,10 @@ view Preview(move: Move) {
 }
 
 view Advice() {
-  live mover = play.current.mover()
-
   match play.hint {
     none => {
-      <h2>"Your move, {wording.side_name(@mover)}"</h2>
-      <p>
-        if play.played.moves.last() is some(move) {
-          <b>"{wording.report(@mover.rival(), move)} "</b>
-        }
-        {wording.advice(play.current)}
-      </p>
+      <h2>"Your move, {wording.side_name(play.current.mover())}"</h2>
+      <p><LastMove/>{wording.advice(play.current)}</p>
     }
     some(:thinking) => <h2 class="thinking">"Looking ahead…"</h2>
     some(:play(move)) => {
@@ -153,6 +149,12 @@ view Advice() {
       <h2>"No move wins by force"</h2>
       <p>"Unless the other side slips, this one is lost."</p>
     }
+  }
+}
+
+view LastMove() {
+  if play.played.moves.last() is some(move) {
+    <b>"{wording.report(play.current.mover().rival(), move)} "</b>
   }
 }
 

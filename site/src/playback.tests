@@ -16,7 +16,7 @@ test "the argument plays by itself once the last move is made" {
   tab = finish_a_game()
   expect cards(tab, "standing") == ["Math", "Drama", "Band", "Physics"]
   expect caption(tab)[1]
-    == "It has 3 steps to rule out 4 dates, working backward from the end of term."
+    == "The class bought a step. It has 3 steps to rule out 4 dates, working backward from the end of term."
   wait(2500ms)
   expect caption(tab)[0] == "Step 1 of 3"
   expect cards(tab, "accused") == ["Physics"] and cards(tab, "struck").is_empty()
