@@ -1,4 +1,4 @@
-import ./helpers { every_way, tangle }
+import ./helpers { every_way, route, tangle }
 import ./sketch { draw }
 
 fn beats(take hearing: Hearing) -> List<Beat> {
@@ -83,4 +83,10 @@ test "a line shows whether its route is closed, and whether any way takes it" (s
     expect (line.look == :open) == is_taken
     expect (line.look == :closed) == (calendar.link(line.route) == :closed)
   }
+}
+
+test "a reason is still true if open routes lead on to a date that's no longer possible" {
+  var calendar = draw("Ccccc ctTtc")
+  calendar.set_link(route("t4", "c5"), :closed)
+  expect argue(calendar, 1).eliminations.map(reason) == ["No possible date comes after it."]
 }
