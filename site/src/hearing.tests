@@ -90,3 +90,14 @@ test "a reason is still true if open routes lead on to a date that's no longer p
   calendar.set_link(route("t4", "c5"), :closed)
   expect argue(calendar, 1).eliminations.map(reason) == ["No possible date comes after it."]
 }
+
+test "a reason that passes over a later date says that it's about the possible ones" (seed: u32) {
+  calendar = tangle(seed)
+  dates = calendar.stops().filter(spot => calendar.cell(spot) == :date)
+  for elimination in argue(calendar, 10).eliminations {
+    words = reason(elimination)
+    for later in dates.filter(date => calendar.leads_to(elimination.date, date)) {
+      expect elimination.later.has(later) or words.contains("possible date")
+    }
+  }
+}
