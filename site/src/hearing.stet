@@ -216,9 +216,9 @@ fn Hearing.card(self, spot: Spot) -> Card {
 pub fn reason(elimination: Elimination) -> Text {
   later = wording.listed(elimination.later.map(name))
   match elimination.later.size {
-    0 => "No exam date comes after it."
-    1 => "Only {later} comes after it, and that's already out."
-    else => "Only {later} come after it, and they're already out."
+    0 => "No possible date comes after it."
+    1 => "The only possible date after it is {later}, and that's already out."
+    else => "The only possible dates after it are {later}, and they're already out."
   }
 }
 

@@ -28,10 +28,10 @@ test "a hearing ends when the steps or the dates run out" {
 test "a reason names all the later dates on the same ways, and no others" {
   hearing = hear("Ccccc cTTtc ceeEc", 3)
   expect hearing.argument.eliminations.map(reason) == [
-    "No exam date comes after it.",
-    "No exam date comes after it.",
-    "Only Museum comes after it, and that's already out.",
-    "Only Zoo, Museum and Band come after it, and they're already out.",
+    "No possible date comes after it.",
+    "No possible date comes after it.",
+    "The only possible date after it is Museum, and that's already out.",
+    "The only possible dates after it are Zoo, Museum and Band, and they're already out.",
   ]
 }
 

@@ -37,11 +37,11 @@ test "every date has its reason in the notebook" {
     "Zoo (Tue 2): No open way through the term passes it.",
     "Museum (Wed 3): No open way through the term passes it.",
     "Step 1",
-    "Physics (Fri 5): No exam date comes after it.",
+    "Physics (Fri 5): No possible date comes after it.",
     "Step 2",
-    "Band (Thu 4): Only Physics comes after it, and that's already out.",
+    "Band (Thu 4): The only possible date after it is Physics, and that's already out.",
     "Step 3",
-    "Drama (Tue 2): Only Band and Physics come after it, and they're already out.",
+    "Drama (Tue 2): The only possible dates after it are Band and Physics, and they're already out.",
     "Still a surprise",
     "Math (Mon 1): It would take 4 steps to rule out, and the class has 3.",
   ]
@@ -66,18 +66,18 @@ test "the notebook gives a reason at each of six steps" {
   tab.click("Skip to the verdict")
   expect tab.texts(css(".notebook :is(h3, li)")) == [
     "Step 1",
-    "Camp (Wed 10): No exam date comes after it.",
+    "Camp (Wed 10): No possible date comes after it.",
     "Step 2",
-    "Harbor (Tue 9): Only Camp comes after it, and that's already out.",
+    "Harbor (Tue 9): The only possible date after it is Camp, and that's already out.",
     "Step 3",
-    "French (Mon 8): Only Harbor and Camp come after it, and they're already out.",
+    "French (Mon 8): The only possible dates after it are Harbor and Camp, and they're already out.",
     "Step 4",
-    "Art (Fri 5): Only French, Harbor and Camp come after it, and they're already out.",
+    "Art (Fri 5): The only possible dates after it are French, Harbor and Camp, and they're already out.",
     "Step 5",
-    "Poetry (Thu 4): Only Art, French, Harbor and Camp come after it, and they're already out.",
+    "Poetry (Thu 4): The only possible dates after it are Art, French, Harbor and Camp, and they're already out.",
     "Step 6",
-    "Zoo (Tue 2): Only Poetry, Art, French, Harbor and Camp come after it, and they're already out.",
-    "Pottery (Wed 3): Only Poetry, Art, French, Harbor and Camp come after it, and they're already out.",
+    "Zoo (Tue 2): The only possible dates after it are Poetry, Art, French, Harbor and Camp, and they're already out.",
+    "Pottery (Wed 3): The only possible dates after it are Poetry, Art, French, Harbor and Camp, and they're already out.",
     "Still a surprise",
     "Math (Mon 1): It would take 8 steps to rule out, and the class has 6.",
     "Drama (Tue 2): It would take 7 steps to rule out, and the class has 6.",
@@ -116,7 +116,7 @@ test "at each beat, the board, the caption and the notebook name the same dates"
     == ["Zoo 6", "Pottery 6", "Poetry 5", "Art 4", "French 3", "Harbor 2", "Camp 1"]
   expect cards(tab, "surprise") == ["Math", "Drama"]
   expect tab.attribute(css("[aria-label^='Art']"), "data-tip")
-    == "Art (Fri 5) falls at step 4. Only French, Harbor and Camp come after it, and they're already out."
+    == "Art (Fri 5) falls at step 4. The only possible dates after it are French, Harbor and Camp, and they're already out."
 }
 
 test "left to itself, the argument goes through all six steps and names each survivor" {

@@ -9,7 +9,7 @@ pub view Reasons(showing: Hearing) {
 
   <h2>"The argument"</h2>
   <p class="premise">
-    "If no exam date comes after this one, we'd see it coming. Each step rules out all such dates at once."
+    "If no possible date comes after this one, we'd see it coming. Each step rules out all such dates at once."
   </p>
   if not @cut_off.is_empty() {
     <h3>"Not possible to begin with"</h3>
