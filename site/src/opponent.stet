@@ -157,5 +157,8 @@ pub fn choose(game: Game, skill: Skill) -> Move {
     any option in choices { rightful_winner(option.game) == :class }
   }
 
-  choices.first()?.move else Move.pass
+  // There's always a choice, since the side to move can pass.
+  prove is_allowed(game, :pass) and not choices.is_empty()
+
+  choices[0].move
 }
