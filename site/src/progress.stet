@@ -19,11 +19,18 @@ pub data Progress {
 Progress is Json
 
 pub fn Progress.add(edit self, win: Win) {
+  // No earlier win is lost, and none is made up.
+  claim every other: Win { @wins.has(other) == (other == win or old @wins.has(other)) }
+
   if not @wins.has(win) { @wins.push(win) }
 }
 
 // Counts the stars for the hardest opponent that's been beaten.
 pub fn Progress.stars(self, term: Term, side: Side) -> Int {
+  spec beaten = Skill.all.filter(skill => @wins.has(Win { term: term.title, side, skill }))
+  claim every skill in beaten { skill.stars <= result }
+  claim if beaten.is_empty() { result == 0 } else { any skill in beaten { skill.stars == result } }
+
   @wins.filter(win => win.term == term.title and win.side == side).map(win => win.skill.stars).max()
     else 0
 }

@@ -48,6 +48,17 @@ test "stars are for the hardest opponent beaten on that side, and outlast a relo
   expect stars(tab) == [2, 1]
 }
 
+test "each term has its own stars, and a win in one tab keeps those from another" {
+  (tab, other) = (open_tab("/"), open_tab("/"))
+  choose_term(other, "Permission Slips")
+  other.type("Opponent", "sleepy")
+  follow_hints(tab)
+  follow_hints(other)
+  tab.reload()
+  tab.click("Terms")
+  expect [1, 2, 3].map(tile => tab.count(css(".term:nth-child({tile}) .earned"))) == [2, 1, 0]
+}
+
 test "a loss, a rehearsal or a game against yourself earns no star" {
   tab = open_for_two()
   click_each(tab, ["Pass", "Pass", "Pass", "Pass", "Teacher", "Rehearse", "Skip to the verdict"])
