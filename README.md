@@ -7,6 +7,14 @@ A game for the browser about the surprise exam paradox. A surprise exam can't fa
 
 It's written in Stet, whose pages are experimental. It needs Node 22.15 or later to build, and has only been tried in Chromium.
 
+## Questions for the owner
+
+The brief doesn't settle these.
+
+1. **Should a game in progress be kept?** Today a reload loses it, and loses a pop quiz's calendar for good. Choosing a side, an opponent or a term, even the same term, starts again with no warning and no way back. An arrow key does that too while the Opponent menu has the focus. A game has at most eight moves, and stars are kept. The alternative is to save the moves, and to ask before starting again.
+2. **Is a date on a later day, but on another branch, "after" this one?** Today it isn't, so the last date of each branch falls at the same step. The alternative is to go by the day alone, which would make forks matter less.
+3. **Is a date still possible if it can be reached, but the term can't be finished from it?** Today it isn't, so one closure at the end of a branch removes all its dates. The alternative is to count every date that can be reached. A change to this answer or the last would mean balancing the terms again.
+
 ## How to play
 
 Play the teacher or the class against the page, play both sides with a friend, or watch. There are six terms, and Pop quiz makes up more.
@@ -14,7 +22,7 @@ Play the teacher or the class against the page, play both sides with a friend, o
 - **As the teacher,** click a stop to put a date on it, or an empty space to fork through it.
 - **As the class,** click a route's scissors to close it, or buy a step.
 - The number on a date is the step at which it falls. Gold dates outlast the class's steps.
-- Point at a move to preview it. Hint finds a winning move, and Rehearse plays the argument as things stand.
+- Point at a move, or tab to it, to preview it. Hint finds a winning move, and Rehearse plays the argument as things stand.
 - The argument can be paused and stepped through. Point at a reason in the notebook to trace it on the board.
 
 ## The rules
@@ -51,7 +59,8 @@ These hold for every calendar and every game, for calls that return. They're abo
 - **The cards.** During play, a date's number is the step at which it falls, and it's gold just when it would survive. In the argument, it's marked at that step and no sooner, and only survivors are stamped.
 - A date survives just when the longest run of dates from it is longer than the class's steps, and the quick count of those runs is right.
 - The opponent considers every move that the rules allow, and picks no other. The Ruthless one never lets a won game slip, and at any skill the class takes a win that's there on the last move. The search behind Hint finds a winning move just when there is one.
-- Every pop quiz can be won from either side against best play. That making one comes to an end isn't proved.
+- **The stars.** Adding a win to the record loses no other. A term's stars on a side are those of the hardest opponent that the record has as beaten there. Deciding to add a win, and saving it, are only tested.
+- Every pop quiz can be won from either side against best play. That making one comes to an end isn't proved, though it did for each of 12,000 seeds that were tried.
 
 ## What's only tested
 
@@ -59,11 +68,13 @@ These hold for every calendar and every game, for calls that return. They're abo
 - That the page hands the game on the board to the opponent, to Hint and to the cards. Whole games are played on the page beside the proved rules, comparing the buttons on offer, the page's moves, the hints, the notebook and the winner.
 - That each of the six terms can be won from either side against best play, and that a term's sketch is read as the right calendar.
 - Which reason is given for a refusal.
-- All that the page draws, words and does: the cards as they're drawn, the lines, the scoreboard, the notebook with up to six steps, the animation, the handlers, saving, and the layout on a phone.
+- All that the page draws, words and does: the cards as they're drawn, the lines, the scoreboard, the notebook with up to six steps, the animation, the handlers and saving. No term, and none of those 12,000 pop quizzes, allows more than six steps.
+- That each control tells the keyboard what it tells the pointer.
+- The layout, in several sizes of window: a preview moves nothing, the desk hides neither the move that has the focus nor the first date that a step rules out, and no two pairs of scissors overlap.
 
 The argument, the runs, the closures, the words of each reason and the search are also compared with slow, plain models on random calendars.
 
-Two rules are checked at run time, and panic if they're broken: that a term starts with a way through it, and that each move in a game's record is allowed when it's replayed.
+Some rules are checked at run time, and panic if they're broken: that a term's sketch is well formed and has a way through it, that each move in a game's record is allowed when it's replayed, and that the opponent isn't asked to move once the game is over.
 
     stet prove --thorough
     stet test --thorough --scripts    # some of the tests need Chromium
