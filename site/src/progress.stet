@@ -29,7 +29,11 @@ pub fn Progress.add(edit self, win: Win) {
 pub fn Progress.stars(self, term: Term, side: Side) -> Int {
   spec beaten = Skill.all.filter(skill => @wins.has(Win { term: term.title, side, skill }))
   claim every skill in beaten { skill.stars <= result }
-  claim if beaten.is_empty() { result == 0 } else { any skill in beaten { skill.stars == result } }
+  claim if beaten.is_empty() {
+    result == 0
+  } else {
+    any skill in beaten { skill.stars == result }
+  }
 
   @wins.filter(win => win.term == term.title and win.side == side).map(win => win.skill.stars).max()
     else 0
