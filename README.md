@@ -7,14 +7,6 @@ A game for the browser about the surprise exam paradox. A surprise exam can't fa
 
 It's written in Stet, whose pages are experimental. It needs Node 22.15 or later to build, and has only been tried in Chromium.
 
-## Questions for the owner
-
-The brief doesn't settle these.
-
-1. **Should a game in progress be kept?** Today a reload loses it, and loses a pop quiz's calendar for good. Choosing a side, an opponent or a term, even the same term, starts again with no warning and no way back. An arrow key does that too while the Opponent menu has the focus. A game has at most eight moves, and stars are kept. The alternative is to save the moves, and to ask before starting again.
-2. **Is a date on a later day, but on another branch, "after" this one?** Today it isn't, so the last date of each branch falls at the same step. The alternative is to go by the day alone, which would make forks matter less.
-3. **Is a date still possible if it can be reached, but the term can't be finished from it?** Today it isn't, so one closure at the end of a branch removes all its dates. The alternative is to count every date that can be reached. A change to this answer or the last would mean balancing the terms again.
-
 ## How to play
 
 Play the teacher or the class against the page, play both sides with a friend, or watch. There are six terms, and Pop quiz makes up more.
@@ -34,16 +26,29 @@ From the brief:
 3. The opponent values dates by the steps that the class really has.
 4. Every elimination has a visible explanation.
 
-Where the brief is silent, these were decided:
+From the owner, these must always hold too:
 
-- One date is *after* another if open routes lead to it. A later day on a separate branch doesn't count.
+5. A game comes back exactly as it was left, and only a game that the rules allow ever comes back.
+6. No choice in a tab throws away its unfinished game, once a person has moved, unless they agree. Nothing loses a star.
+7. Whatever the page says about a date is true of the board that it's showing.
+
+### Play
+
+- One date is *after* another if open routes lead to it. A later day on another branch isn't after it.
 - A *way* follows open routes from the first day to the last. The class can't close the last way.
-- A date that no way passes isn't possible, so it neither survives nor shields another. The argument lists such dates before its first step. A fork can bring one back.
+- A date that no way passes isn't possible, even if it can be reached, so it neither survives nor shields another. The argument lists such dates before its first step. A fork can bring one back.
 - A fork is one new stop, with no date. It joins the stops in its own lane and the lanes beside it, on the days before and after.
 - In each round the teacher and then the class make one move, or pass. Dates and steps for sale are limited, and a step costs a turn. The teacher wins if a date survives after the last round.
 - The class starts with one more step when you play it against the page, so that either side can be won.
-- Changing the term, your side or the opponent starts a new game.
-- A win against the page in one of the six terms earns one to three stars, even with hints and take-backs. The browser keeps the stars and your latest choices, but not a game in progress or a pop quiz.
+- A win against the page in one of the six terms earns one to three stars, even with hints and take-backs. The browser keeps the stars.
+
+### Keeping a game
+
+- A reload or a later visit brings back the game that was on the board: its calendar, a pop quiz's too, with its side, opponent, steps and moves. Take back goes as far as it did before. If it's the page's turn, the page moves.
+- A finished game comes back at its verdict. A preview, a hint or a rehearsal doesn't come back.
+- Two open tabs each go on with their own game. The one that comes back, in any tab, is the one changed last. Opening a tab isn't a change, but a move of the page's is.
+- A saved game is dropped if it can't be read, if the rules refuse one of its moves, or if its term is neither one of the six, just as it is today, nor a pop quiz. The page then starts afresh with your latest choices, and keeps the stars.
+- Choosing another side or opponent, any term or a pop quiz starts a new game. Once a person has moved, and until the game is over, it first asks "Start a new game?". "Keep playing" or Escape leaves everything as it was, and the page doesn't move while it waits for the answer. A move that's been taken back doesn't count.
 
 ## What's proved
 
