@@ -160,3 +160,16 @@ test "the keyboard finds out how the opponent plays, as the pointer does" {
   wait(1s)
   expect tab.texts(role(:tooltip)) == ["Thinks about your best reply."]
 }
+
+test "the tip on a date that the class has just cut off doesn't go on giving its steps" {
+  tab = open_tab("/")
+  tab.click("Put a date on Poetry (Thu 4)")
+  tab.hover(css("[aria-label^='Poetry']"))
+  wait(500ms)
+  expect tab.texts(role(:tooltip))
+    == ["Poetry (Thu 4) takes 2 steps to rule out, and the class has 2."]
+  wait(5s)
+  expect has_route(tab, "Math to Zoo", "closed")
+  expect tab.texts(role(:tooltip))
+    .all(tip => tip == "Poetry (Thu 4) is cut off: no open way through the term passes it.")
+}

@@ -1,4 +1,4 @@
-import test_tabs { BrowserTab, css, open_tab, wait }
+import test_tabs { BrowserTab, css, open_tab, role, wait }
 import ./page_helpers {
   caption, cards, choose_term, click_each, has_route, numbers, open_for_two, written,
 }
@@ -227,4 +227,14 @@ test "the page says what its last move was, before the argument begins" {
     "The class makes its case",
     "The class bought a step. It has 3 steps to rule out 3 dates, working backward from the end of term.",
   ]
+}
+
+test "the tip on a date that has fallen doesn't go on saying that it stands" {
+  tab = finish_a_game()
+  tab.hover(css("[aria-label^='Physics']"))
+  wait(500ms)
+  expect tab.texts(role(:tooltip)) == ["Physics (Fri 5) is still standing."]
+  wait(1m)
+  expect tab.texts(role(:tooltip))
+    .all(tip => tip == "Physics (Fri 5) falls at step 1. No possible date comes after it.")
 }
