@@ -74,7 +74,7 @@ These hold for every calendar and every game, for calls that return. They're abo
 - That each of the six terms can be won from either side against best play, and that a term's sketch is read as the right calendar.
 - Which reason is given for a refusal.
 - All that the page draws, words and does: the cards as they're drawn, the lines, the scoreboard, the notebook with up to six steps, the animation, the handlers and saving. No term, and none of those 12,000 pop quizzes, allows more than six steps.
-- That each control tells the keyboard what it tells the pointer.
+- That each control tells the keyboard what it tells the pointer, and that a tip goes away as soon as it's no longer true.
 - The layout, in several sizes of window: a preview moves nothing, the desk hides neither the move that has the focus nor the first date that a step rules out, and no two pairs of scissors overlap.
 
 The argument, the runs, the closures, the words of each reason and the search are also compared with slow, plain models on random calendars.

@@ -1,7 +1,6 @@
 import icons { Icon }
 import site
 import widgets/shortcuts
-import widgets/tooltips
 import ./choices { Choices }
 import ./blackboard { Blackboard }
 import ./scoreboard { Scoreboard }
@@ -10,6 +9,7 @@ import ./desk { Desk }
 import ./help { Help }
 import ./keys
 import ./notebook { Notebook }
+import ./tips { Tips }
 
 const config = site.Config { base: "./", wasm: ["site/src/heavy"] }
 
@@ -47,6 +47,6 @@ view Page() {
     </main>
     if @is_choosing_term { <Timetable on.close={@is_choosing_term = false}/> }
     if @shows_help { <Help on.close={@shows_help = false}/> }
-    <tooltips.Tooltips/>
+    <Tips/>
   </div>
 }

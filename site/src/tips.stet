@@ -1,0 +1,18 @@
+// Shows the tips. A tooltip keeps the words that it opened with, so it's put away if they change.
+import widgets/tooltips
+import ./play
+import ./playback
+
+pub view Tips() {
+  var edition = 0
+
+  task drop_stale_tip {
+    restart on play.setup, play.previewed, playback.current, playback.is_playing
+
+    await next_draw()
+    (showing, _) = Window.find("[role=tooltip]", "").first() else return
+    if not Window.find("[data-tip]", "data-tip").any(((tip, _)) => tip == showing) { @edition += 1 }
+  }
+
+  <tooltips.Tooltips key={@edition}/>
+}
