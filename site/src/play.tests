@@ -173,3 +173,14 @@ test "the tip on a date that the class has just cut off doesn't go on giving its
   expect tab.texts(role(:tooltip))
     .all(tip => tip == "Poetry (Thu 4) is cut off: no open way through the term passes it.")
 }
+
+test "a double click on Pass doesn't spend the other side's turn" {
+  tab = open_for_two()
+  tab.click("Put a date on Poetry (Thu 4)")
+  tab.click("Buy a step")
+  tab.double_click("Pass")
+  expect caption(tab)[0] == "Your move, Class" and tab.texts(css(".round")) == ["Round 2 of 2"]
+  tab.click("Close Math to Zoo")
+  tab.click("Skip to the verdict")
+  expect tab.texts(css(".result")) == ["The class wins"]
+}
