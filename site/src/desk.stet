@@ -166,7 +166,7 @@ view MoveButton(move: Move, ...button) {
     on.pointerleave={play.stop_considering(move)}
     on.focus={play.consider(move)}
     on.blur={play.stop_considering(move)}
-    on.click={play.make(move)}
+    on.click={play.click(move, event.click_count)}
     ...
   >
     {wording.command(move)}

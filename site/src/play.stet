@@ -134,6 +134,11 @@ pub fn make(move: Move) {
   add(move)
 }
 
+// Only the first click of a double click moves, since the next would take the other side's turn.
+pub fn click(move: Move, clicks_in_a_row: Int) {
+  if clicks_in_a_row <= 1 { make(move) }
+}
+
 pub fn take_back() {
   if not @can_take_back { return }
   @history.undo(edit @played)

@@ -184,3 +184,13 @@ test "a double click on Pass doesn't spend the other side's turn" {
   tab.click("Skip to the verdict")
   expect tab.texts(css(".result")) == ["The class wins"]
 }
+
+test "two separate clicks on Pass, or two presses of Enter, still pass twice" {
+  tab = open_for_two()
+  tab.click("Pass")
+  tab.click("Pass")
+  expect tab.count(css(".moves li")) == 2
+  tab.press("enter")
+  tab.press("enter")
+  expect caption(tab)[0] == "The class makes its case"
+}

@@ -62,7 +62,7 @@ view Target(move: Move, at: Point, is_allowed: Bool, children: view()) {
     on.pointerleave={play.stop_considering(move)}
     on.focus={play.consider(move)}
     on.blur={play.stop_considering(move)}
-    on.click={play.make(move)}
+    on.click={play.click(move, event.click_count)}
     on.keydown.enter={play.make(move)}
     on.keydown.space.prevent={play.make(move)}
   >
