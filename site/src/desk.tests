@@ -1,5 +1,5 @@
 // These run in Chromium, since they're about where things are on the screen.
-import test_tabs { BrowserTab, css, wait }
+import test_tabs { BrowserTab, css, open_tab, wait }
 import ./game { Side }
 import ./page_helpers { caption, choose_term, open_for_two }
 import ./search { options }
@@ -99,4 +99,15 @@ test "in any window, each move is in sight while it has the focus, and so is eac
 
   tab.press("right")
   expect is_in_sight(tab, ".is-surprise")
+}
+
+test "on a phone, a hint's ring isn't left behind the desk" {
+  set_time_limit(120s)
+  tab = open_tab("/")
+  tab.resize(390, 700)
+  choose_term(tab, "Finals Fortnight")
+  tab.click("Hint")
+  wait(3s)
+  expect caption(tab)[0] == "Hint: Fork through Coding (Mon 8)"
+  expect is_in_sight(tab, ".hinted .reach")
 }
