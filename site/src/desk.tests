@@ -1,7 +1,7 @@
 // These run in Chromium, since they're about where things are on the screen.
-import test_tabs { BrowserTab, css, open_tab, wait }
+import test_tabs { BoundingBox, BrowserTab, css, open_tab, wait }
 import ./game { Side }
-import ./page_helpers { caption, choose_term, open_for_two }
+import ./page_helpers { caption, choose_term, click_each, open_for_two }
 import ./search { options }
 import ./terms
 
@@ -110,4 +110,47 @@ test "on a phone, a hint's ring isn't left behind the desk" {
   wait(3s)
   expect caption(tab)[0] == "Hint: Fork through Coding (Mon 8)"
   expect is_in_sight(tab, ".hinted .reach")
+}
+
+// A ring on the board swells by 15%, and its line is up to 6 pixels thick. One on the desk lies 4
+// pixels outside its button.
+fn ring(tab: BrowserTab) -> BoundingBox {
+  box = tab.bounding_box(css(".hinted .reach, .desk .hinted"))
+  swell = if tab.count(css(".desk .hinted")) == 1 { 0.0 } else { 0.075 }
+  (across, down) = (box.width * swell + 4.0, box.height * swell + 4.0)
+  BoundingBox {
+    x: box.x - across,
+    y: box.y - down,
+    width: box.width + 2.0 * across,
+    height: box.height + 2.0 * down,
+  }
+}
+
+test "in any window, scrolled either way, the whole of each kind of ring comes into sight" {
+  set_time_limit(4m)
+  tab = open_for_two()
+  tab.set_reduced_motion(true)
+  (term, moves, hint) = each(
+    ("The First Week", [], "Put a date on Math (Mon 1)"),
+    ("The First Week", ["Put a date on Poetry (Thu 4)"], "Close Math to Zoo"),
+    ("The First Week", ["Pass", "Pass", "Pass"], "Buy a step"),
+    ("Finals Fortnight", [], "Fork through Coding (Mon 8)"),
+  )
+  choose_term(tab, term)
+  click_each(tab, moves)
+  windows = [(200, 340), (320, 256), (320, 568), (390, 700), (568, 320), (844, 390), (1280, 200)]
+  for (width, height) in windows {
+    tab.resize(width, height)
+    for start in ["Teacher", "Notebook"] {
+      tab.hover(start)
+      tab.press("h")
+      wait(1s)
+      expect tab.name_of(css(".hinted")) == hint
+      (box, place) = (ring(tab), "{width} by {height}, from {start}")
+      is_inside =
+        0.0 <= box.x <= F64(width) - box.width and 0.0 <= box.y <= F64(height) - box.height
+      is_hidden = hint != "Buy a step" and box.overlaps(tab.bounding_box(css(".desk")))
+      expect (place, is_inside, is_hidden) == (place, true, false)
+    }
+  }
 }
