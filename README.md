@@ -40,7 +40,8 @@ From the owner, these must always hold too:
 - A fork is one new stop, with no date. It joins the stops in its own lane and the lanes beside it, on the days before and after.
 - In each round the teacher and then the class make one move, or pass. Dates and steps for sale are limited, and a step costs a turn. The teacher wins if a date survives after the last round.
 - The class starts with one more step when you play it against the page, so that either side can be won.
-- A double click makes one move at most. Two separate clicks on Pass pass twice.
+- A double click makes one move at most. Two separate clicks on Pass pass twice. Take back isn't a move, so each click on it counts.
+- When a hint arrives, the page scrolls to show the whole of its ring. In a window under about 300 pixels high or 280 wide, the desk scrolls with the page, to leave room.
 - A win against the page in one of the six terms earns one to three stars, even with hints and take-backs. The browser keeps the stars.
 
 ### Keeping a game
@@ -77,7 +78,7 @@ These hold for every calendar and every game, for calls that return. They're abo
 - All that the page draws, words and does: the cards as they're drawn, the lines, the scoreboard, the notebook with up to six steps, the animation, the handlers and saving. No term, and none of those 12,000 pop quizzes, allows more than six steps.
 - That a double click on a move does just what one click does.
 - That each control tells the keyboard what it tells the pointer, and that a tip goes away as soon as it's no longer true.
-- The layout, in several sizes of window: a preview moves nothing, the desk hides neither the move that has the focus nor the first date that a step rules out, and no two pairs of scissors overlap.
+- The layout, in several sizes of window: a preview moves nothing, the desk hides neither the move that has the focus nor the first date that a step rules out, the whole of a hint's ring comes into sight, and no two pairs of scissors overlap.
 
 The argument, the runs, the closures, the words of each reason and the search are also compared with slow, plain models on random calendars.
 

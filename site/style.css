@@ -142,6 +142,12 @@ main { display: grid; grid-template-columns: minmax(0, 1fr) 21rem; gap: 1.125rem
   .desk .ghost svg { display: none }
 }
 
+/* A window this small has no room for a move beside the desk, so the desk scrolls with the page. */
+@media (max-height: 19rem), (max-width: 17.5rem) {
+  :root { scroll-padding: 1rem 0 }
+  .desk { position: static }
+}
+
 @media (prefers-reduced-motion: reduce) {
   *, ::before, ::after { animation: none !important; transition: none !important; scroll-behavior: auto !important }
 }

@@ -34,6 +34,12 @@ pub view Blackboard() {
     if @spotlight is some(spot) { Window.scroll_into_view("stop-{spot.index()}") }
   }
 
+  task show_hint {
+    restart on play.hint
+
+    if play.hint is some(:play(_)) { Window.scroll_into_view("hint") }
+  }
+
   <section class="blackboard">
     <Board shown={@shown} grid={@grid}>
       if play.played.moves.last() is some(move) {

@@ -160,6 +160,7 @@ view LastMove() {
 
 view MoveButton(move: Move, ...button) {
   <button
+    id={if play.hint == :play(move) { "hint" } else { none }}
     class.hinted={play.hint == :play(move)}
     disabled={play.current.refusal(move) is not none}
     on.pointerenter={play.consider(move)}

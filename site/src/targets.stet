@@ -50,6 +50,7 @@ fn is_offered(position: Game, move: Move) -> Bool {
 
 view Target(move: Move, at: Point, is_allowed: Bool, children: view()) {
   <g
+    id={if play.hint == :play(move) { "hint" } else { none }}
     class="target"
     class.refused={not is_allowed}
     class.hinted={play.hint == :play(move)}
