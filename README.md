@@ -99,7 +99,7 @@ It's all in site/src.
 | search, opponent, heavy, transcript | How the page plays, which runs as Wasm in a worker |
 | sketch, terms, shuffle | The calendars |
 | scene, hearing, layout, names, wording | What to show, as plain values |
-| play, playback, progress, seat, keys | The state, and what changes it |
+| play, playback, sitting, progress, seat, keys | The state, and what changes it |
 | The rest | The views, each with its own style sheet if it needs one |
 
-The page uses Stet's look, icons, dialog, tooltips, shortcuts and extra/undo. It leaves extra/zoomable, since the board turns to run down a phone's page and needs no zooming. It leaves toasts too, since each message has to stay under the board while it applies.
+The page uses Stet's look, icons, dialog, tooltips and shortcuts. It leaves extra/undo, since the list of moves already says how far Take back goes. It leaves extra/zoomable, since the board turns to run down a phone's page and needs no zooming. It leaves toasts too, since each message has to stay under the board while it applies.

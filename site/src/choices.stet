@@ -1,7 +1,8 @@
 // The controls that choose a side and an opponent. A new choice starts the term again.
 import ./opponent { Skill }
-import ./play { Setup }
+import ./play
 import ./seat { Seat }
+import ./sitting { Setup }
 
 pub view Choices() {
   <div class="choice">

@@ -1,37 +1,32 @@
 // The game that's on the board, and who plays it.
 import storage
 import worker
-import extra/undo
 import ./game { Move }
 import ./heavy
-import ./opponent { Skill }
 import ./playback
 import ./progress { Progress, Win }
-import ./seat { Seat, holds, lone_side }
+import ./seat { holds }
+import ./sitting { Setup, Sitting }
 import ./terms { Term }
-import ./transcript { Transcript }
 
 // The page waits this long before it moves, so that the last move can be taken in.
 const pause_to_think = 1200ms
-
-pub data Setup { term: Term, seat: Seat, skill: Skill }
-
-fn Setup.blank_transcript(self) -> Transcript {
-  Transcript { term: @term, favored: lone_side(@seat) else :teacher }
-}
 
 pub type Hint = thinking | play(Move) | hopeless
 
 live saved = storage.slot("exam-nobody-expects", Progress {})
 pub live report_card = @saved.value
 
-pub var setup = Setup {
-  term: @report_card.latest_term(),
-  seat: @report_card.seat,
-  skill: @report_card.skill,
+var on_board = Sitting {
+  setup: Setup {
+    term: @report_card.latest_term(),
+    seat: @report_card.seat,
+    skill: @report_card.skill,
+  },
 }
 
-pub var played = @setup.blank_transcript()
+pub live setup = @on_board.setup
+pub live played = @on_board.transcript()
 pub live current = @played.position()
 
 // This is the move that the pointer or the focus is on.
@@ -39,13 +34,10 @@ pub var considered: Move? = none
 pub var hint: Hint? = none
 pub var is_making_quiz = false
 
-// This has the positions in which a person moved, so going back also takes back the page's reply.
-var history = undo.History<Transcript>.new()
-
 live is_under_way = not @current.is_over() and playback.current is none and not @is_making_quiz
 pub live is_persons_turn = @is_under_way and holds(@setup.seat, @current.mover())
 pub live is_pages_turn = @is_under_way and not @is_persons_turn
-pub live can_take_back = @history.can_undo() and not @is_making_quiz
+pub live can_take_back = @on_board.taken_back() is not none and not @is_making_quiz
 pub live has_won = @setup.seat.has_won(@current)
 
 // The argument that's acted out is always about the game on the board.
@@ -63,7 +55,7 @@ pub live previewed = if @considered is some(move) {
 
 task take_pages_turn {
   run while @is_pages_turn
-  restart on @played, @setup
+  restart on @on_board
 
   (so_far, skill) = (@played, @setup.skill)
   await sleep(pause_to_think)
@@ -89,10 +81,7 @@ task make_quiz {
 
 pub fn start(chosen: Setup) {
   @is_making_quiz = false
-  @setup = chosen
-  @played = chosen.blank_transcript()
-  @history.clear()
-  clear_marks()
+  put_on_board(Sitting { setup: chosen })
   @saved.change(it => {
     if terms.all.has(chosen.term) { it.term = chosen.term.title }
     it.seat = chosen.seat
@@ -129,9 +118,7 @@ pub fn stop_considering(move: Move) {
 pub fn make(move: Move) {
   if not @is_persons_turn { return }
   @considered = move
-  if @current.refusal(move) is not none { return }
-  @history.record(@played)
-  add(move)
+  if @current.refusal(move) is none { add(move) }
 }
 
 // Only the first click of a double click moves, since the next would take the other side's turn.
@@ -140,14 +127,11 @@ pub fn click(move: Move, clicks_in_a_row: Int) {
 }
 
 pub fn take_back() {
-  if not @can_take_back { return }
-  @history.undo(edit @played)
-  clear_marks()
+  if @can_take_back and @on_board.taken_back() is some(earlier) { put_on_board(earlier) }
 }
 
 fn add(move: Move) {
-  @played.moves.push(move)
-  clear_marks()
+  put_on_board(Sitting { setup: @setup, moves: @on_board.moves + [move] })
   if @current.is_over() { finish() }
 }
 
@@ -157,6 +141,11 @@ fn finish() {
     win = Win { term: @setup.term.title, side: @current.leader(), skill: @setup.skill }
     @saved.change(it => it.add(win))
   }
+}
+
+fn put_on_board(changed: Sitting) {
+  @on_board = changed
+  clear_marks()
 }
 
 fn clear_marks() {
