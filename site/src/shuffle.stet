@@ -29,6 +29,33 @@ pub fn make_term(seed: u32) -> Term {
   }
 }
 
+// Says whether a term has a pop quiz's form, without solving it to see that it's balanced.
+pub fn is_quiz(term: Term) -> Bool {
+  claim if result {
+    term.rounds == 3 and term.dates == 1 and term.steps_for_sale == 1 and 1 <= term.steps <= days
+  }
+
+  claim if result { sketch.draw(term.sketch).has_a_way() }
+
+  drawn = term.sketch.words().list()
+  term == quiz(term.sketch, term.steps)
+    and 1 <= term.steps <= days
+    and drawn.size == ways
+    and drawn.join(" ") == term.sketch
+    and drawn.all(way => is_way(way))
+    and sketch.draw(term.sketch).has_a_way()
+}
+
+// Says whether `wander` could have written this.
+fn is_way(way: Str) -> Bool {
+  lanes = way.lower_ascii().bytes.filter_map(letter => "tcea".find(letter))
+  way.size == days
+    and lanes.size == days
+    and lanes[0] == classroom
+    and lanes[days - 1] == classroom
+    and every day in 1..days { (lanes[day] - lanes[day - 1]).abs() <= 1 }
+}
+
 // Writes one way from the first classroom to the last, which drifts by a lane at a time.
 fn wander(edit rng: Rng) -> Text {
   var way = "", lane = classroom

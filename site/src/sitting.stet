@@ -1,7 +1,9 @@
 // A game with the people who play it. All the rest that the page shows follows from this.
-import ./game { Move }
+import ./game { Game, Move, Side }
+import ./move_rules { is_allowed }
 import ./opponent { Skill }
 import ./seat { Seat, holds, lone_side }
+import ./shuffle
 import ./terms { Term }
 import ./transcript { Transcript }
 
@@ -39,4 +41,26 @@ pub fn Sitting.taken_back(self) -> Sitting? {
   }
 
   none
+}
+
+// This defines a run of moves in which each is allowed when its turn comes.
+spec fn are_allowed(game: Game, moves: [Move]) -> Bool {
+  decreases moves.size
+
+  first = moves.first() else return true
+  is_allowed(game, first) and game.try_after(first) is some(next) and are_allowed(next, moves[1..])
+}
+
+// Says whether the rules allow this game. One that's been saved may have been written by anyone.
+pub fn Sitting.is_lawful(self) -> Bool {
+  spec term = @setup.term
+  spec favored = if @setup.seat == :class { Side.class } else { :teacher }
+  claim result
+    == ((terms.all.has(term) or shuffle.is_quiz(term)) and are_allowed(term.start(favored), @moves))
+
+  if not terms.all.has(@setup.term) and not shuffle.is_quiz(@setup.term) { return false }
+  var position = @transcript().position_after(0)
+  for move in @moves { position = position.try_after(move) else return false }
+
+  true
 }
