@@ -1,6 +1,7 @@
 // A school calendar that branches. Each day has up to four stops, one in each lane, and routes lead
 // from one day's stops to the next day's. A *way* follows open routes from the first morning's
 // classroom to the last one's.
+import json { Json }
 
 pub const max_days = 10
 pub const lane_count = 4
@@ -13,9 +14,11 @@ pub type Lane = Int where 0 <= it < lane_count
 pub type Length = Int where 2 <= it <= max_days
 
 pub data Spot { day: Day, lane: Lane }
+Spot is Json
 
 // A route always ends on the day after it starts, so no calendar can loop backward.
 pub data Route { from: Spot, to: Spot } where to.day == from.day + 1
+Route is Json
 
 // A date is a stop where the exam might be held.
 pub type Cell = empty | stop | date

@@ -1,5 +1,6 @@
 // The fight over the calendar. The teacher and the class take turns, and the teacher wins if a date
 // survives the class's argument once the turns have run out.
+import json { Json }
 import ./argument { stands }
 import ./calendar { Calendar, Link, Route, Spot, lane_count, max_days }
 import ./move_rules {
@@ -12,6 +13,7 @@ import ./way_lemmas { ignores_other_days, joins_up }
 
 pub type Side = teacher | class
 pub type Move = add_date(Spot) | add_fork(Spot) | close(Route) | buy_step | pass
+Move is Json
 
 pub fn Side.rival(self) -> Side {
   claim result != self

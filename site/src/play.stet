@@ -17,13 +17,11 @@ pub type Hint = thinking | play(Move) | hopeless
 live saved = storage.slot("exam-nobody-expects", Progress {})
 pub live report_card = @saved.value
 
-var on_board = Sitting {
-  setup: Setup {
-    term: @report_card.latest_term(),
-    seat: @report_card.seat,
-    skill: @report_card.skill,
-  },
-}
+// The game is saved apart from the stars, so that a damaged one can't take them with it. It's read
+// only as the page opens, so each tab goes on with its own.
+live saved_game = storage.slot<Sitting?>("exam-nobody-expects-game", none)
+
+var on_board = @report_card.opening(@saved_game.value)
 
 pub live setup = @on_board.setup
 pub live played = @on_board.transcript()
@@ -51,6 +49,13 @@ pub live previewed = if @considered is some(move) {
   @current.try_after(move) else @current
 } else {
   @current
+}
+
+task return_to_verdict {
+  if @current.is_over() {
+    playback.open(@current)
+    playback.skip_to_verdict()
+  }
 }
 
 task take_pages_turn {
@@ -81,7 +86,7 @@ task make_quiz {
 
 pub fn start(chosen: Setup) {
   @is_making_quiz = false
-  put_on_board(Sitting { setup: chosen })
+  put_on_board(Sitting { setup: chosen, moves: [] })
   @saved.change(it => {
     if terms.all.has(chosen.term) { it.term = chosen.term.title }
     it.seat = chosen.seat
@@ -145,6 +150,7 @@ fn finish() {
 
 fn put_on_board(changed: Sitting) {
   @on_board = changed
+  @saved_game.set(changed)
   clear_marks()
 }
 

@@ -3,6 +3,7 @@ import json { Json }
 import ./game { Side }
 import ./opponent { Skill }
 import ./seat { Seat }
+import ./sitting { Setup, Sitting }
 import ./terms { Term }
 
 // A term is saved by its title.
@@ -39,6 +40,16 @@ pub fn Progress.stars(self, term: Term, side: Side) -> Int {
     else 0
 }
 
-pub fn Progress.latest_term(self) -> Term {
-  terms.all.first_where(term => term.title == @term) else terms.all[0]
+// Gives the game to open the page with: the one that was left, or else a new one.
+pub fn Progress.opening(self, left: Sitting?) -> Sitting {
+  claim result.is_lawful()
+  claim if left is some(game) and game.is_lawful() {
+    result == game
+  } else {
+    result.moves.is_empty()
+  }
+
+  if left is some(game) and game.is_lawful() { return game }
+  term = terms.all.first_where(term => term.title == @term) else terms.all[0]
+  Sitting { setup: Setup { term, seat: @seat, skill: @skill }, moves: [] }
 }

@@ -1,4 +1,5 @@
 // A game with the people who play it. All the rest that the page shows follows from this.
+import json { Json }
 import ./game { Game, Move, Side }
 import ./move_rules { is_allowed }
 import ./opponent { Skill }
@@ -8,7 +9,15 @@ import ./terms { Term }
 import ./transcript { Transcript }
 
 pub data Setup { term: Term, seat: Seat, skill: Skill }
-pub data Sitting { setup: Setup, moves: List<Move> = [] }
+Setup is Json
+
+pub data Sitting { setup: Setup, moves: List<Move> }
+Sitting is Json
+
+// What's saved reads back as the very same game.
+pub proof fn reads_back(sitting: Sitting) {
+  claim json.try_decode<Sitting>(json.encode(sitting)) == sitting
+}
 
 pub fn Sitting.transcript(self) -> Transcript {
   Transcript { term: @setup.term, favored: lone_side(@setup.seat) else :teacher, moves: @moves }

@@ -31,7 +31,8 @@ test "a game is lawful after each move that's allowed, and never after one that 
   stray: Move,
 ) {
   var rng = random.new(seed)
-  var sitting = Sitting { setup: Setup { term: terms.all[rng.below(6)], seat, skill: :sharp } }
+  setup = Setup { term: terms.all[rng.below(6)], seat, skill: :sharp }
+  var sitting = Sitting { setup, moves: [] }
   loop {
     expect sitting.is_lawful()
     allowed = options(sitting.transcript().position()).map(option => option.move)
@@ -50,6 +51,6 @@ test "a game isn't lawful with a date too many, a turn too many, or a term that'
 
   first = terms.all[0]
   for term in [Term { ..first, dates: 2 }, Term { ..first, sketch: "cTTtt" }] {
-    expect not Sitting { setup: Setup { ..blank.setup, term } }.is_lawful()
+    expect not Sitting { ..blank, setup: Setup { ..blank.setup, term } }.is_lawful()
   }
 }

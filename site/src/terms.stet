@@ -1,5 +1,6 @@
 // The calendars to play on. Each is on a knife's edge: the teacher can force a win if the class
 // starts with `steps`, and the class can if it starts with one more.
+import json { Json }
 import ./game { Game, Side }
 import ./sketch
 
@@ -12,6 +13,8 @@ pub data Term {
   steps: u8,
   steps_for_sale: u8,
 }
+
+Term is Json
 
 pub const all: List<Term> = [
   Term {

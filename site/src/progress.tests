@@ -1,0 +1,155 @@
+// These are about what comes back after a reload.
+import test_tabs { BrowserTab, css, open_blank_tab, open_tab, wait }
+import ./page_helpers { caption, cards, choose_term, click_each, numbers, open_for_two }
+
+with test_tabs
+
+const game_key = "exam-nobody-expects-game"
+
+fn moves(tab: BrowserTab) -> List<Text> { tab.texts(css(".moves b")) }
+
+// This is all that the page shows when no move is being previewed.
+fn at_rest(tab: BrowserTab) -> List<Text> {
+  tab.click(css("h1"))
+  [tab.screen()]
+    + tab.texts(css(".board"))
+    + [".route-closed", ".route", ".is-safe", ".target"].map(part => "{tab.count(css(part))}")
+}
+
+test "a reload brings back both moves, and the page replies once even if it hadn't yet" {
+  tab = open_tab("/")
+  opening = at_rest(tab)
+  tab.click("Put a date on Poetry (Thu 4)")
+  wait(each(0s, 1205ms, 2s))
+  tab.reload()
+  wait(10s)
+  expect caption(tab)[0] == "Your move, Teacher"
+  expect tab.texts(css(".teacher .supply, .round")) == ["0 dates to add", "Round 2 of 2"]
+  expect moves(tab)
+    == ["The teacher put a date on Poetry (Thu 4).", "The class closed Math to Zoo."]
+  expect cards(tab, "safe") == ["Drama"] and cards(tab, "cut_off") == ["Zoo", "Museum", "Poetry"]
+  tab.click("Take back")
+  expect at_rest(tab) == opening and tab.texts(css(".teacher .supply")) == ["1 date to add"]
+  tab.reload()
+  expect at_rest(tab) == opening
+}
+
+test "a pop quiz comes back, with the teacher's move and the class's extra step" {
+  set_time_limit(120s)
+  tab = open_tab("/")
+  click_each(tab, ["Terms", "Pop quiz: make up a new calendar"])
+  wait(1s)
+  steps = tab.count(css(".pips .step"))
+  tab.click("Class")
+  wait(2s)
+  before = at_rest(tab)
+  tab.reload()
+  wait(5s)
+  expect at_rest(tab) == before and tab.texts(css(".notebook h2")) == ["Pop Quiz"]
+  expect moves(tab).size == 1 and tab.count(css(".pips .step")) == steps + 1
+}
+
+test "a finished game comes back at its verdict, and its last move can be taken back" {
+  tab = open_for_two()
+  click_each(tab, ["Pass", "Pass", "Pass", "Pass"])
+  wait(3s)
+  tab.reload()
+  expect caption(tab)[0] == "Surprise! The teacher wins"
+  expect cards(tab, "surprise") == ["Zoo", "Drama"]
+  tab.click("Take back")
+  expect caption(tab)[0] == "Your move, Class" and moves(tab).size == 3
+}
+
+test "a preview, a hint or a rehearsal doesn't come back" {
+  tab = open_for_two()
+  tab.click("Put a date on Poetry (Thu 4)")
+  before = at_rest(tab)
+  match each(0, 1, 2) {
+    0 => tab.focus("Close Math to Zoo")
+    1 => tab.click("Hint")
+    else => tab.click("Rehearse")
+  }
+
+  wait(1s)
+  expect tab.screen() != before[0]
+  tab.reload()
+  expect caption(tab)[0] == "Your move, Class" and at_rest(tab) == before
+}
+
+test "two tabs each go on with their own game, and a later visit has the one changed last" {
+  tab = open_for_two()
+  other = open_tab("/")
+  choose_term(other, "Permission Slips")
+  tab.click("Put a date on Poetry (Thu 4)")
+  other.click("Pass")
+  tab.click("Buy a step")
+  expect moves(tab).size == 2 and moves(other) == ["The teacher passed."]
+  expect at_rest(open_tab("/")) == at_rest(tab)
+
+  // Only a change counts, and taking a move back is one.
+  click_each(tab, ["Rehearse", "Back to the game"])
+  other.click("Take back")
+  click_each(tab, ["Hint", "Rehearse"])
+  last = at_rest(other)
+  other.close()
+  tab.close()
+  expect at_rest(open_tab("/")) == last
+}
+
+// The page saved this before it kept games.
+const two_stars = `{"wins":[{"term":"The First Week","side":"teacher","skill":"sharp"}],"term":"The First Week","seat":"teacher","skill":"sharp"}`
+
+const first_week = `{"setup":{"term":{"title":"The First Week","moral":"A date that the class can't go round is worth two that it can.","sketch":"cTTcC cEeEC cEaEC","rounds":2,"dates":1,"steps":2,"steps_for_sale":1},"seat":"teacher","skill":"sharp"},"moves":[{"add_date":{"day":0,"lane":1}},"pass"]}`
+
+const quiz = `{"setup":{"term":{"title":"Pop Quiz","moral":"Nobody has seen this calendar before.","sketch":"cTTtTtTC cceaaaeC cccccccc","rounds":3,"dates":1,"steps":2,"steps_for_sale":1},"seat":"teacher","skill":"sharp"},"moves":["pass","pass"]}`
+
+fn open_with(game: Str?) -> BrowserTab {
+  tab = open_blank_tab()
+  tab.store(:local, "exam-nobody-expects", two_stars)
+  tab.store(:local, game_key, game)
+  tab.visit("/")
+  tab
+}
+
+fn count_stars(tab: BrowserTab) -> Int {
+  tab.click("Terms")
+  count = tab.count(css(".earned"))
+  tab.click("Close")
+  count
+}
+
+test "a game that was saved in this form comes back" {
+  (game, title) = each((first_week, "The First Week"), (quiz, "Pop Quiz"))
+  tab = open_with(game)
+  expect tab.texts(css(".notebook h2")) == [title] and moves(tab).size == 2
+}
+
+test "a saved game that's missing, damaged or against the rules is dropped, and the stars stay" {
+  tab = open_with(
+    each(
+      none,
+      "nonsense",
+      first_week[..100],
+      first_week.replace(`"pass"`, `"pass",{"add_date":{"day":3,"lane":1}}`),
+      first_week.replace(`"pass"`, `"pass","pass","pass","pass"`),
+      first_week.replace(`"day":0`, `"day":10`),
+      first_week.replace(`"dates":1`, `"dates":2`),
+      first_week.replace("cTTcC cEeEC cEaEC", "cTTtt"),
+      quiz.replace("cTTtTtTC cceaaaeC cccccccc", "cTTtTtTT cceaaaee ccccccce"),
+      quiz.replace("cTTtTtTC", "cTTtTtTCxxx"),
+    )
+  )
+  expect numbers(tab) == ["Zoo 3", "Drama 3", "Museum 2", "Band 2", "Physics 1"]
+  expect moves(tab).is_empty() and count_stars(tab) == 2
+  tab.click("Pass")
+  tab.reload()
+  expect moves(tab).size == 1 and count_stars(tab) == 2
+}
+
+test "a game can still be played when nothing more can be saved" {
+  tab = open_with(none)
+  tab.set_storage_full(true)
+  tab.click("Put a date on Poetry (Thu 4)")
+  wait(2s)
+  expect moves(tab).size == 2 and count_stars(tab) == 2
+}
