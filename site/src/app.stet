@@ -1,5 +1,6 @@
 import icons { Icon }
 import site
+import widgets/dialog
 import widgets/shortcuts
 import ./choices { Choices }
 import ./blackboard { Blackboard }
@@ -47,6 +48,7 @@ view Page() {
     </main>
     if @is_choosing_term { <Timetable on.close={@is_choosing_term = false}/> }
     if @shows_help { <Help on.close={@shows_help = false}/> }
+    <dialog.ConfirmDialog/>
     <Tips/>
   </div>
 }

@@ -21,6 +21,15 @@ pub fn has_route(tab: BrowserTab, name: Str, look: Str) -> Bool {
 
 pub fn caption(tab: BrowserTab) -> List<Text> { tab.texts(css(".caption > *")) }
 
+pub fn moves(tab: BrowserTab) -> List<Text> { tab.texts(css(".moves b")) }
+
+// This is all that the page shows when no move is being previewed.
+pub fn at_rest(tab: BrowserTab) -> List<Text> {
+  tab.click(css("h1"))
+  counts = [".route-closed", ".route", ".is-safe", ".target"].map(part => tab.count(css(part)))
+  [tab.screen()] + tab.texts(css(".board")) + counts.map(count => "{count}")
+}
+
 pub fn open_for_two() -> BrowserTab {
   tab = open_tab("/")
   tab.click("Both")

@@ -1,6 +1,7 @@
 // The game that's on the board, and who plays it.
 import storage
 import worker
+import widgets/dialog
 import ./game { Move }
 import ./heavy
 import ./playback
@@ -35,14 +36,14 @@ pub var is_making_quiz = false
 live is_under_way = not @current.is_over() and playback.current is none and not @is_making_quiz
 pub live is_persons_turn = @is_under_way and holds(@setup.seat, @current.mover())
 pub live is_pages_turn = @is_under_way and not @is_persons_turn
-pub live can_take_back = @on_board.taken_back() is not none and not @is_making_quiz
+pub live can_take_back = @on_board.taken_back() is not none
 pub live has_won = @setup.seat.has_won(@current)
 
 // The argument that's acted out is always about the game on the board.
 tested claim if playback.current is some(showing) { showing.is_about(@current) }
 
 // No game ends without its argument.
-tested claim if @current.is_over() and not @is_making_quiz { playback.current is not none }
+tested claim if @current.is_over() { playback.current is not none }
 
 // The board shows what a move would do before it's made.
 pub live previewed = if @considered is some(move) {
@@ -58,8 +59,9 @@ task return_to_verdict {
   }
 }
 
+// The game stands still while the page asks whether to start again.
 task take_pages_turn {
-  run while @is_pages_turn
+  run while @is_pages_turn and not start.running
   restart on @on_board
 
   (so_far, skill) = (@played, @setup.skill)
@@ -77,15 +79,32 @@ task find_hint {
   @hint = if found is some(move) { :play(move) } else { :hopeless }
 }
 
-task make_quiz {
-  run while @is_making_quiz
+// For a pop quiz, the chosen term stands in until the quiz has been made.
+pub action start(chosen: Setup, is_quiz: Bool = false) {
+  restart if running
+
+  if @on_board.is_at_stake() and not await agrees_to_start_again() { return }
+  clear_board(chosen)
+  @is_making_quiz = is_quiz
+  if not is_quiz { return }
 
   seed = u32(Random.below(1_000_000_000))
-  start_term(await worker.run(() => heavy.make_term(seed)) else heavy.make_term(seed))
+  term = await worker.run(() => heavy.make_term(seed)) else heavy.make_term(seed)
+  clear_board(Setup { ..chosen, term })
+  @is_making_quiz = false
 }
 
-pub fn start(chosen: Setup) {
-  @is_making_quiz = false
+fn agrees_to_start_again() -> Bool {
+  await dialog.confirm(
+    "Start a new game?",
+    detail: "The moves in this one will be lost.",
+    accept: "Start again",
+    decline: "Keep playing",
+    is_destructive: true,
+  )
+}
+
+fn clear_board(chosen: Setup) {
   put_on_board(Sitting { setup: chosen, moves: [] })
   @saved.change(it => {
     if terms.all.has(chosen.term) { it.term = chosen.term.title }
@@ -96,10 +115,7 @@ pub fn start(chosen: Setup) {
 
 pub fn start_term(term: Term) { start(Setup { ..@setup, term }) }
 
-pub fn start_pop_quiz() {
-  clear_marks()
-  @is_making_quiz = true
-}
+pub fn start_pop_quiz() { start(@setup, is_quiz: true) }
 
 // Shows how the argument would go if the game ended now.
 pub fn rehearse() {
@@ -132,7 +148,7 @@ pub fn click(move: Move, clicks_in_a_row: Int) {
 }
 
 pub fn take_back() {
-  if @can_take_back and @on_board.taken_back() is some(earlier) { put_on_board(earlier) }
+  if @on_board.taken_back() is some(earlier) { put_on_board(earlier) }
 }
 
 fn add(move: Move) {
@@ -148,9 +164,9 @@ fn finish() {
   }
 }
 
-fn put_on_board(changed: Sitting) {
+fn put_on_board(take changed: Sitting) {
   @on_board = changed
-  @saved_game.set(changed)
+  @saved_game.set(@on_board)
   clear_marks()
 }
 

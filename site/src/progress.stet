@@ -42,11 +42,10 @@ pub fn Progress.stars(self, term: Term, side: Side) -> Int {
 
 // Gives the game to open the page with: the one that was left, or else a new one.
 pub fn Progress.opening(self, left: Sitting?) -> Sitting {
-  claim result.is_lawful()
   claim if left is some(game) and game.is_lawful() {
     result == game
   } else {
-    result.moves.is_empty()
+    result.moves.is_empty() and terms.all.has(result.setup.term)
   }
 
   if left is some(game) and game.is_lawful() { return game }

@@ -1,20 +1,12 @@
 // These are about what comes back after a reload.
 import test_tabs { BrowserTab, css, open_blank_tab, open_tab, wait }
-import ./page_helpers { caption, cards, choose_term, click_each, numbers, open_for_two }
+import ./page_helpers {
+  at_rest, caption, cards, choose_term, click_each, moves, numbers, open_for_two,
+}
 
 with test_tabs
 
 const game_key = "exam-nobody-expects-game"
-
-fn moves(tab: BrowserTab) -> List<Text> { tab.texts(css(".moves b")) }
-
-// This is all that the page shows when no move is being previewed.
-fn at_rest(tab: BrowserTab) -> List<Text> {
-  tab.click(css("h1"))
-  [tab.screen()]
-    + tab.texts(css(".board"))
-    + [".route-closed", ".route", ".is-safe", ".target"].map(part => "{tab.count(css(part))}")
-}
 
 test "a reload brings back both moves, and the page replies once even if it hadn't yet" {
   tab = open_tab("/")

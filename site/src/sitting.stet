@@ -52,6 +52,14 @@ pub fn Sitting.taken_back(self) -> Sitting? {
   none
 }
 
+// Says whether a new game would throw away something of a person's.
+pub fn Sitting.is_at_stake(self) -> Bool {
+  spec has_moved = any index in 0..@moves.size { @is_persons_move(index) }
+  claim result == (has_moved and @moves.size < 2 * @setup.term.rounds)
+
+  @taken_back() is not none and @moves.size < 2 * Int(@setup.term.rounds)
+}
+
 // This defines a run of moves in which each is allowed when its turn comes.
 spec fn are_allowed(game: Game, moves: [Move]) -> Bool {
   decreases moves.size

@@ -123,6 +123,7 @@ test "the opponent that's chosen is the one that plays" {
   var replies = List<Text>()
   for skill in ["sleepy", "ruthless"] {
     tab.type("Opponent", skill)
+    if not replies.is_empty() { tab.click("Start again") }
     tab.click("Pass")
     wait(2s)
     replies.push(tab.texts(css(".moves b"))[1])
@@ -146,6 +147,7 @@ test "a new term has nothing to take back" {
   tab = open_for_two()
   tab.click("Put a date on Math (Mon 1)")
   choose_term(tab, "Parallel Lives")
+  tab.click("Start again")
   expect tab.is_disabled("Take back") and tab.count(css(".moves li")) == 0
 }
 

@@ -1,0 +1,143 @@
+import test_tabs { BrowserTab, css, open_tab, role, wait }
+import ./page_helpers { at_rest, caption, choose_term, click_each, moves, open_for_two }
+
+with test_tabs
+
+type Choice = side | opponent | same_term | other_term | quiz
+
+fn choose(tab: BrowserTab, choice: Choice) {
+  match choice {
+    :side =>
+      tab.click(if tab.attribute("Class", "aria-pressed") == "true" { "Both" } else { "Class" })
+    :opponent => tab.type("Opponent", "ruthless")
+    :same_term => choose_term(tab, "The First Week")
+    :other_term => choose_term(tab, "Parallel Lives")
+    :quiz => click_each(tab, ["Terms", "Pop quiz: make up a new calendar"])
+  }
+}
+
+fn is_asking(tab: BrowserTab) -> Bool { tab.is_visible("Start a new game?") }
+
+fn play_a_round() -> BrowserTab {
+  tab = open_tab("/")
+  tab.click("Put a date on Poetry (Thu 4)")
+  wait(2s)
+  tab
+}
+
+test "the down arrow on the Opponent menu asks first, and so does the same term" {
+  opening = at_rest(open_tab("/", browser: "another"))
+  tab = play_a_round()
+  tab.press_in("Opponent", "down")
+  expect is_asking(tab)
+  tab.click("Keep playing")
+  expect tab.value("Opponent") == "sharp" and moves(tab).size == 2
+  choose_term(tab, "The First Week")
+  expect is_asking(tab)
+  tab.click("Start again")
+  expect at_rest(tab) == opening
+  tab.reload()
+  expect at_rest(tab) == opening
+  tab.type("Opponent", "ruthless")
+  expect not is_asking(tab) and tab.value("Opponent") == "ruthless"
+}
+
+test "every choice asks, and declining leaves the page and what's saved as they were" {
+  tab = play_a_round()
+  before = at_rest(tab)
+  choose(tab, Choice.all[each(0..Choice.all.size)])
+  expect is_asking(tab)
+  match each(0, 1, 2) {
+    0 => tab.click("Keep playing")
+    1 => tab.press("escape")
+    else => tab.reload()
+  }
+
+  wait(5s)
+  expect at_rest(tab) == before
+  tab.reload()
+  expect at_rest(tab) == before
+}
+
+test "agreeing does what the choice does when nothing is asked, and the old moves are gone" {
+  choice = Choice.all[each(0..Choice.all.size)]
+  (tab, unasked) = (play_a_round(), open_tab("/", browser: "another"))
+  choose(unasked, choice)
+  expect not is_asking(unasked)
+  choose(tab, choice)
+  tab.click("Start again")
+  if choice == :quiz {
+    expect caption(tab) == ["Drawing up a calendar…"] and moves(tab).is_empty()
+    wait(1s)
+    expect tab.texts(css(".notebook h2")) == ["Pop Quiz"]
+  } else {
+    expect at_rest(tab) == at_rest(unasked)
+  }
+
+  tab.reload()
+  expect moves(tab).is_empty()
+}
+
+test "nothing is asked until a person's move stands, or once the game is over" {
+  tab = open_tab("/")
+  match each(0, 1, 2, 3) {
+    0 => tab.click("Class")
+    1 => tab.click("Watch")
+    2 => click_each(tab, ["Pass", "Take back"])
+    else => {
+      click_each(tab, ["Both", "Pass", "Pass", "Pass", "Pass"])
+      tab.reload()
+    }
+  }
+
+  wait(3s)
+  choose(tab, each(Choice.side, :other_term, :quiz))
+  expect not is_asking(tab) and moves(tab).is_empty() and tab.is_disabled("Take back")
+}
+
+test "the page asks during a rehearsal and after a reload, and from the class's first move" {
+  tab = open_tab("/")
+  tab.click("Class")
+  wait(2s)
+  tab.click("Pass")
+  wait(2s)
+  if each(true, false) { tab.click("Rehearse") } else { tab.reload() }
+  choose(tab, :side)
+  expect is_asking(tab)
+}
+
+test "the page holds back its reply while it's asking" {
+  tab = play_a_round()
+  tab.click("Pass")
+  choose(tab, :side)
+  wait(1m)
+  tab.click("Keep playing")
+  expect moves(tab).size == 3
+  wait(2s)
+  expect caption(tab)[0] == "The class makes its case"
+}
+
+test "a stray Enter keeps the game, and the menu's tip doesn't use up an Escape" {
+  tab = play_a_round()
+  tab.hover("Opponent")
+  tab.focus("Watch")
+  tab.press("tab")
+  wait(1s)
+  tab.press("down")
+  wait(1s)
+  tab.press(each("enter", "escape"))
+  expect not is_asking(tab) and moves(tab).size == 2
+  expect tab.value("Opponent") == "sharp" and tab.is_focused("Opponent")
+}
+
+test "a double click on a term doesn't answer the question, and one on the answer makes no move" {
+  set_time_limit(120s)
+  tab = open_for_two()
+  tab.click("Pass")
+  tab.click("Terms")
+  tab.double_click(css(".term:nth-child({each(2, 5)})"))
+  expect is_asking(tab)
+  wait(1s)
+  tab.double_click("Keep playing")
+  expect moves(tab).size == 1
+}
