@@ -1,8 +1,14 @@
 // These are about what comes back after a reload.
+import random
 import test_tabs { BrowserTab, css, open_blank_tab, open_tab, wait }
 import ./page_helpers {
   at_rest, caption, cards, choose_term, click_each, moves, numbers, open_for_two,
 }
+import ./game { Game }
+import ./opponent { choose }
+import ./search { options }
+import ./seat { holds, lone_side }
+import ./wording
 
 with test_tabs
 
@@ -45,7 +51,7 @@ test "a finished game comes back at its verdict, and its last move can be taken 
   tab = open_for_two()
   click_each(tab, ["Pass", "Pass", "Pass", "Pass"])
   wait(3s)
-  tab.reload()
+  always(() => not tab.has_text(css(".desk"), "thinking"), () => tab.reload())
   expect caption(tab)[0] == "Surprise! The teacher wins"
   expect cards(tab, "surprise") == ["Zoo", "Drama"]
   tab.click("Take back")
@@ -86,6 +92,46 @@ test "two tabs each go on with their own game, and a later visit has the one cha
   other.close()
   tab.close()
   expect at_rest(open_tab("/")) == last
+}
+
+// The model keeps each position in which a person moved, as the page did before it saved games.
+test "a page that's reloaded after every step plays on as one that never is" {
+  set_time_limit(120s)
+  (seat, seed) = (each(Seat.teacher, :class, :both), each(1, 2))
+  (term, tab, steady) = (terms.all[seed], open_tab("/"), open_tab("/", browser: "steady"))
+  var rng = random.new(seed), game = term.start(lone_side(seat) else :teacher)
+  var earlier = List<Game>()
+  for either in [tab, steady] {
+    choose_term(either, term.title)
+    either.click(seat.label)
+  }
+
+  for _ in 0..10 {
+    tab.reload()
+    wait(30s)
+    if not game.is_over() and not holds(seat, game.mover()) {
+      game = game.after(choose(game, :sharp))
+    }
+
+    expect at_rest(tab) == at_rest(steady)
+    expect tab.is_enabled("Take back") == not earlier.is_empty()
+    if not earlier.is_empty() and not game.is_over() {
+      tab.click("Watch")
+      tab.click("Keep playing")
+    }
+
+    allowed = options(game)
+    var control = "Take back"
+    if (game.is_over() or rng.chance(0.25)) and earlier.pop() is some(position) {
+      game = position
+    } else {
+      option = allowed[rng.below(allowed.size)]
+      earlier.push(game)
+      (game, control) = (option.game, wording.command(option.move))
+    }
+
+    for either in [tab, steady] { either.click(control) }
+  }
 }
 
 // The page saved this before it kept games.
@@ -144,4 +190,21 @@ test "a game can still be played when nothing more can be saved" {
   tab.click("Put a date on Poetry (Thu 4)")
   wait(2s)
   expect moves(tab).size == 2 and count_stars(tab) == 2
+}
+
+test "a reload just before the page's last move doesn't cost the star" {
+  tab = open_tab("/")
+  tab.click("Put a date on Math (Mon 1)")
+  wait(2s)
+  tab.click("Hint")
+  wait(1s)
+  tab.click(css(".hinted"))
+  tab.reload()
+  expect count_stars(tab) == 0
+  wait(2s)
+  tab.reload()
+  expect tab.texts(css(".result")) == ["You win"] and count_stars(tab) == 2
+  click_each(tab, ["Take back", "Class", "Start again"])
+  tab.reload()
+  expect count_stars(tab) == 2
 }
