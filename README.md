@@ -50,6 +50,7 @@ From the owner, these must always hold too:
 - A finished game comes back at its verdict. A preview, a hint or a rehearsal doesn't come back.
 - Two open tabs each go on with their own game. The one that comes back, in any tab, is the one changed last. Opening a tab isn't a change, but a move of the page's is.
 - A saved game is dropped if it can't be read, if the rules refuse one of its moves, or if its term is neither one of the six, just as it is today, nor a pop quiz. The page then starts afresh with your latest choices, and keeps the stars.
+- If the browser won't save the game, play goes on, and the notebook says so.
 - Choosing another side or opponent, any term or a pop quiz starts a new game. Once a person has moved, and until the game is over, it first asks "Start a new game?". "Keep playing" or Escape leaves everything as it was, and the page doesn't move while it waits for the answer. A move that's been taken back doesn't count.
 
 ## What's proved

@@ -5,6 +5,9 @@ import ./wording
 pub view Diary() {
   <h2>{play.setup.term.title}</h2>
   <p><i>{play.setup.term.moral}</i></p>
+  if play.is_unsaved {
+    <p role="alert"><b>"This game couldn't be saved, so a reload would lose it."</b></p>
+  }
   if play.played.moves.size < 2 {
     <h3>"“There will be a surprise exam.”"</h3>
     <p>

@@ -20,7 +20,8 @@ pub live report_card = @saved.value
 
 // The game is saved apart from the stars, so that a damaged one can't take them with it. It's read
 // only as the page opens, so each tab goes on with its own.
-live saved_game = storage.slot<Sitting?>("exam-nobody-expects-game", none)
+live saved_game = storage.slot<Sitting?>("exam-nobody-expects-game", none, shows_notice: false)
+pub live is_unsaved = @saved_game.has_failed
 
 var on_board = @report_card.opening(@saved_game.value)
 

@@ -1,6 +1,6 @@
 // These are about what comes back after a reload.
 import random
-import test_tabs { BrowserTab, css, open_blank_tab, open_tab, wait }
+import test_tabs { BrowserTab, css, open_blank_tab, open_tab, role, wait }
 import ./page_helpers {
   at_rest, caption, cards, choose_term, click_each, moves, numbers, open_for_two,
 }
@@ -184,12 +184,18 @@ test "a saved game that's missing, damaged or against the rules is dropped, and 
   expect moves(tab).size == 1 and count_stars(tab) == 2
 }
 
-test "a game can still be played when nothing more can be saved" {
+test "while a game can't be saved, the notebook says so, and nothing covers the desk" {
   tab = open_with(none)
   tab.set_storage_full(true)
   tab.click("Put a date on Poetry (Thu 4)")
   wait(2s)
+  expect tab.texts(role(:alert)) == ["This game couldn't be saved, so a reload would lose it."]
   expect moves(tab).size == 2 and count_stars(tab) == 2
+  tab.set_storage_full(false)
+  tab.click("Pass")
+  expect tab.texts(role(:alert)).is_empty()
+  tab.reload()
+  expect moves(tab).size == 3
 }
 
 test "a reload just before the page's last move doesn't cost the star" {
