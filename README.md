@@ -15,6 +15,7 @@ Play the teacher or the class against the page, play both sides with a friend, o
 - **As the class,** click a route's scissors to close it, or buy a step.
 - The number on a date is the step at which it falls. Gold dates outlast the class's steps.
 - Point at a move, or tab to it, to preview it. Hint finds a winning move, and Rehearse plays the argument as things stand.
+- Leave whenever you like. The game is there when you come back.
 - The argument can be paused and stepped through. Point at a reason in the notebook to trace it on the board.
 
 ## The rules
@@ -68,12 +69,16 @@ These hold for every calendar and every game, for calls that return. They're abo
 - A date survives just when the longest run of dates from it is longer than the class's steps, and the quick count of those runs is right.
 - The opponent considers every move that the rules allow, and picks no other. The Ruthless one never lets a won game slip, and at any skill the class takes a win that's there on the last move. The search behind Hint finds a winning move just when there is one.
 - **The stars.** Adding a win to the record loses no other. A term's stars on a side are those of the hardest opponent that the record has as beaten there. Deciding to add a win, and saving it, are only tested.
-- Every pop quiz can be won from either side against best play. That making one comes to an end isn't proved, though it did for each of 12,000 seeds that were tried.
+- **The game that comes back.** A game that's written as JSON reads back as the same term, side, opponent and moves. It's accepted just when its term is one of the six or passes the check of a pop quiz's form, and the rules allow each move in its turn. A quiz that passes has a way through it, and a quiz's rounds and supplies. The opening game is the accepted one, unchanged, or else one of the six terms with no moves. That the check passes every quiz that the page makes, and never panics on a damaged one, is only tested. A saved quiz isn't solved again, so one that's written by hand may be unbalanced.
+- **Take back, and when to ask.** Take back goes to just before a person's last move, and is possible just when there is one. A game counts as at stake just when it has such a move and a turn is left. That each choice then asks is only tested.
+- Every pop quiz that the page makes can be won from either side against best play. That making one comes to an end isn't proved, though it did for each of 12,000 seeds that were tried.
 
 ## What's only tested
 
 - That the argument on the page is always about the game on the board, and that a finished game always has one. These are two `tested claim`s in play.stet, which the page tests check after every event.
 - That the page hands the game on the board to the opponent, to Hint and to the cards. Whole games are played on the page beside the proved rules, comparing the buttons on offer, the page's moves, the hints, the notebook and the winner.
+- That each change to the game is saved and comes back. Games are played with a reload after every step beside a page that's never reloaded, and in two tabs at once. Damaged and unlawful games are dropped, and the stars stay.
+- That every choice asks when a game is at stake, and that declining changes neither the page nor what comes back.
 - That each of the six terms can be won from either side against best play, and that a term's sketch is read as the right calendar.
 - Which reason is given for a refusal.
 - All that the page draws, words and does: the cards as they're drawn, the lines, the scoreboard, the notebook with up to six steps, the animation, the handlers and saving. No term, and none of those 12,000 pop quizzes, allows more than six steps.
