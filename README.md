@@ -32,6 +32,9 @@ From the owner, these must always hold too:
 5. A game comes back exactly as it was left, and only a game that the rules allow ever comes back.
 6. No choice in a tab throws away its unfinished game, once a person has moved, unless they agree. Nothing loses a star.
 7. Whatever the page says about a date is true of the board that it's showing.
+8. A term that's saved or sent comes back exactly as drawn, and no link or saved data opens one that breaks the rules for drawing.
+9. The steps that the editor says the class needs are enough against any teacher, and one fewer, if allowed, isn't.
+10. No term that's drawn, or comes from a link, changes a star.
 
 ### Play
 
@@ -40,9 +43,10 @@ From the owner, these must always hold too:
 - A date that no way passes isn't possible, even if it can be reached, so it neither survives nor shields another. The argument lists such dates before its first step. A fork can bring one back.
 - A fork is one new stop, with no date. It joins the stops in its own lane and the lanes beside it, on the days before and after.
 - In each round the teacher and then the class make one move, or pass. Dates and steps for sale are limited, and a step costs a turn. The teacher wins if a date survives after the last round.
-- The class starts with one more step when you play it against the page, so that either side can be won.
+- In the six terms and in pop quizzes, the class starts with one more step when you play it against the page, so that either side can be won.
 - A double click makes one move at most. Two separate clicks on Pass pass twice. Take back isn't a move, so each click on it counts.
 - When a hint arrives, the page scrolls to show the whole of its ring. In a window under about 300 pixels high or 280 wide, the desk scrolls with the page, to leave room.
+- The desk says "Rehearsal" throughout one.
 - A win against the page in one of the six terms earns one to three stars, even with hints and take-backs. The browser keeps the stars.
 
 ### Keeping a game
@@ -50,9 +54,32 @@ From the owner, these must always hold too:
 - A reload or a later visit brings back the game that was on the board: its calendar, a pop quiz's too, with its side, opponent, steps and moves. Take back goes as far as it did before. If it's the page's turn, the page moves.
 - A finished game comes back at its verdict. A preview, a hint or a rehearsal doesn't come back.
 - Two open tabs each go on with their own game. The one that comes back, in any tab, is the one changed last. Opening a tab isn't a change, but a move of the page's is.
-- A saved game is dropped if it can't be read, if the rules refuse one of its moves, or if its term is neither one of the six, just as it is today, nor a pop quiz. The page then starts afresh with your latest choices, and keeps the stars.
+- A saved game is dropped if it can't be read, if the rules refuse one of its moves, or if its term isn't one of the six, just as it is today, a pop quiz, or one that the editor could save. The page then starts afresh with your latest choices, and keeps the stars.
 - If the browser won't save the game, play goes on, and the notebook says so.
 - Choosing another side or opponent, any term or a pop quiz starts a new game. Once a person has moved, and until the game is over, it first asks "Start a new game?". "Keep playing" or Escape leaves everything as it was, and the page doesn't move while it waits for the answer. A move that's been taken back doesn't count.
+
+### Drawing a term
+
+- "Draw a term" starts from five joined classroom stops, with no dates or title, and The First Week's rounds, steps and supplies. "Copy this term" starts from the current term's title and opening board, without the class's extra step, and with three rounds at most.
+- The editor takes the game's place on the page. Meanwhile the page makes no move, and an argument stands still.
+- A stop can be added on any day but the first and the last, which always have just their classroom stop. It's joined as a fork is, even if no way would pass it. Rubbing one out takes its date and its routes too.
+- Any stop can have a date. A route can join any two stops on consecutive days, in the same or neighboring lanes.
+- A term has 2 to 10 days. Adding a day appends a joined classroom stop. Removing the last leaves the new last day only its classroom stop, which is added and joined if it's missing.
+- A term has 0 to 3 rounds, 0 to 3 dates to add, 1 to 10 steps and 0 to 3 steps for sale. Its title is one line of 1 to 40 characters, once it's trimmed. Each Unicode code point counts as one.
+- Undo takes back each change to the calendar, and leaves the title and the figures alone. A double click on the board makes one change.
+- The editor says the fewest starting steps, from 1, with which the class can force a win. Until that's known for the term as it stands, it gives no number. If the browser can't work it out in the background, the editor says so.
+- Saving needs a title and a way through, and says which is missing. It keeps the stops that no way passes, and goes back to Terms. If the browser won't save, the editor says so and stays open.
+- Leaving with unsaved changes asks first, whether by Close, a link, a reload or closing the tab. A change that's been undone doesn't count.
+
+### My terms, and links
+
+- My terms are listed in the order that they were first saved, and titles may repeat. Deleting one asks first. One that's damaged is left out of the list, and costs no other.
+- Two tabs lose none of each other's terms. If one tab saves a term that the other has meanwhile changed, both versions are kept. If the other has deleted it, it comes back.
+- A drawn term plays as the six do, except that the class starts with exactly its steps, it earns no star, and with no rounds the argument starts at once.
+- A game has its own copy of its term, so editing or deleting the term doesn't change it.
+- A link holds the whole term, after the `#` of the page's own address. If it can't be copied, it's shown.
+- Opening a link chooses its term, with the visitor's side and opponent, and asks first as any choice does. Once it's accepted or declined, it leaves the address, so a reload doesn't open it again. It isn't added to My terms, but "Copy this term" works on it.
+- A link that can't be read, or whose term the editor couldn't save, says so and changes nothing.
 
 ## What's proved
 
