@@ -89,6 +89,7 @@ h1, h2, h3 { font-family: var(--font-heading) }
 }
 
 .result.lost { color: var(--foreground); background: var(--muted) }
+.rehearsal { color: light-dark(#b5321f, #ff8f7d); font-style: italic }
 .thinking { animation: ponder 0.8s infinite alternate }
 
 @keyframes ponder { to { opacity: 0.45 } }

@@ -13,6 +13,7 @@ pub view Desk() {
         if playback.current is some(showing) {
           (headline, detail) = showing.caption()
           <h2>
+            if not play.current.is_over() { <span class="rehearsal">"Rehearsal: "</span> }
             "{headline} "
             if playback.is_at_verdict and play.current.is_over() { <Result/> }
           </h2>

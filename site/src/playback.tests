@@ -185,7 +185,18 @@ test "the board's numbers go past the class's steps" {
 test "a rehearsal is about the game as it stands, with the steps that have been bought" {
   tab = open_for_two()
   click_each(tab, ["Put a date on Math (Mon 1)", "Buy a step", "Rehearse", "Skip to the verdict"])
-  expect caption(tab) == ["Surprise!", "The class is out of steps, and can't rule out Math."]
+  expect caption(tab)
+    == ["Rehearsal: Surprise!", "The class is out of steps, and can't rule out Math."]
+}
+
+test "the desk says Rehearsal at every moment of one, and never in the real argument" {
+  tab = open_for_two()
+  tab.click("Rehearse")
+  always(() => caption(tab)[0].starts_with("Rehearsal: "), () => wait(20s))
+  expect caption(tab)[0] == "Rehearsal: Surprise!"
+  click_each(tab, ["Back to the game", "Pass", "Pass", "Pass", "Pass"])
+  always(() => not tab.has_text(css(".desk"), "Rehearsal"), () => wait(20s))
+  expect caption(tab)[0] == "Surprise! The teacher wins"
 }
 
 test "a rehearsal costs no turn, and leaving the argument halfway stops it" {

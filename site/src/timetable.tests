@@ -62,7 +62,7 @@ test "each term has its own stars, and a win in one tab keeps those from another
 test "a loss, a rehearsal or a game against yourself earns no star" {
   tab = open_for_two()
   click_each(tab, ["Pass", "Pass", "Pass", "Pass", "Teacher", "Rehearse", "Skip to the verdict"])
-  expect caption(tab)[0] == "Surprise!"
+  expect caption(tab)[0] == "Rehearsal: Surprise!"
   tab.click("Back to the game")
   for _ in 0..2 {
     tab.click("Pass")
