@@ -2,6 +2,7 @@
 // from one day's stops to the next day's. A *way* follows open routes from the first morning's
 // classroom to the last one's.
 import json { Json }
+import ./move_rules { is_added_by_fork }
 
 pub const max_days = 10
 pub const lane_count = 4
@@ -87,6 +88,53 @@ pub fn Calendar.set_link(edit self, route: Route, link: Link) {
   claim @days == old @days and every spot: Spot { @cell(spot) == old @cell(spot) }
 
   @links[link_index(route.from.day, route.from.lane, route.to.lane)] = link
+}
+
+// Adds a stop as a fork does, joined to every stop beside it on the days before and after.
+pub fn Calendar.add_joined_stop(edit self, spot: Spot) {
+  claim @days == old @days and every other: Spot {
+    @cell(other) == (if other == spot { Cell.stop } else { old @cell(other) })
+  }
+
+  claim every route: Route {
+    @link(route) == (if is_added_by_fork(old self, spot, route) { Link.open } else { old @link(route) })
+  }
+
+  @set_cell(spot, :stop)
+  for lane in max(spot.lane - 1, 0)..min(spot.lane + 2, lane_count) {
+    if spot.day > 0 { @join(Route { from: Spot { day: spot.day - 1, lane }, to: spot }) }
+    if spot.day < max_days - 1 { @join(Route { from: spot, to: Spot { day: spot.day + 1, lane } }) }
+  }
+}
+
+fn Calendar.join(edit self, route: Route) {
+  if @has_stop(route.from) and @has_stop(route.to) { @set_link(route, :open) }
+}
+
+// Removes a stop, with its date and its routes.
+pub fn Calendar.rub_out(edit self, spot: Spot) {
+  claim @days == old @days and every other: Spot {
+    @cell(other) == (if other == spot { Cell.empty } else { old @cell(other) })
+  }
+
+  claim every route: Route {
+    @link(route) == (if route.from == spot or route.to == spot { Link.missing } else { old @link(route) })
+  }
+
+  for lane in 0..lane_count {
+    @links[link_index(spot.day, spot.lane, lane)] = :missing
+    if spot.day > 0 { @links[link_index(spot.day - 1, lane, spot.lane)] = :missing }
+  }
+
+  @cells[spot.index()] = :empty
+}
+
+// This moves the end of term, and leaves every stop and route as it is.
+pub fn Calendar.set_days(edit self, days: Length) {
+  claim @days == days and every spot: Spot { @cell(spot) == old @cell(spot) }
+  claim every route: Route { @link(route) == old @link(route) }
+
+  @days = days
 }
 
 // This says that spots are listed by day and then by lane, so that none is there twice.

@@ -2,7 +2,7 @@
 // survives the class's argument once the turns have run out.
 import json { Json }
 import ./argument { stands }
-import ./calendar { Calendar, Link, Route, Spot, lane_count, max_days }
+import ./calendar { Calendar, Link, Route, Spot, max_days }
 import ./move_rules {
   closure_leaves_a_way, fork_is_on_a_way, has_room_for_fork, has_way_round, is_added_by_fork,
   is_allowed,
@@ -235,14 +235,7 @@ fn with_fork(take calendar: Calendar, spot: Spot) -> Calendar {
 
   if calendar.cell(spot) != :empty { fail Refusal.already_a_stop }
   if spot.day == 0 or spot.day >= calendar.days - 1 { fail Refusal.out_of_reach }
-  calendar.set_cell(spot, :stop)
-  for lane in max(spot.lane - 1, 0)..min(spot.lane + 2, lane_count) {
-    from = Spot { day: spot.day - 1, lane }
-    to = Spot { day: spot.day + 1, lane }
-    if calendar.cell(from) != :empty { calendar.set_link(Route { from, to: spot }, :open) }
-    if calendar.cell(to) != :empty { calendar.set_link(Route { from: spot, to }, :open) }
-  }
-
+  calendar.add_joined_stop(spot)
   proof fork_is_on_a_way(old calendar, calendar, spot)
   if not calendar.is_on_a_way(spot) { fail Refusal.out_of_reach }
   proof joins_up(calendar, calendar.first_spot(), spot, calendar.last_spot())
