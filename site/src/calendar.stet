@@ -97,17 +97,24 @@ pub fn Calendar.add_joined_stop(edit self, spot: Spot) {
   }
 
   claim every route: Route {
-    @link(route) == (if is_added_by_fork(old self, spot, route) { Link.open } else { old @link(route) })
+    @link(route)
+      == (if is_added_by_fork(old self, spot, route) { Link.open } else { old @link(route) })
   }
 
   @set_cell(spot, :stop)
   for lane in max(spot.lane - 1, 0)..min(spot.lane + 2, lane_count) {
-    if spot.day > 0 { @join(Route { from: Spot { day: spot.day - 1, lane }, to: spot }) }
-    if spot.day < max_days - 1 { @join(Route { from: spot, to: Spot { day: spot.day + 1, lane } }) }
+    if spot.day > 0 {
+      @join(Route { from: Spot { day: spot.day - 1, lane }, to: spot })
+    }
+
+    if spot.day < max_days - 1 {
+      @join(Route { from: spot, to: Spot { day: spot.day + 1, lane } })
+    }
   }
 }
 
-fn Calendar.join(edit self, route: Route) {
+// Opens a route, if it has a stop at each end.
+pub fn Calendar.join(edit self, route: Route) {
   if @has_stop(route.from) and @has_stop(route.to) { @set_link(route, :open) }
 }
 
@@ -118,7 +125,8 @@ pub fn Calendar.rub_out(edit self, spot: Spot) {
   }
 
   claim every route: Route {
-    @link(route) == (if route.from == spot or route.to == spot { Link.missing } else { old @link(route) })
+    @link(route)
+      == (if route.from == spot or route.to == spot { Link.missing } else { old @link(route) })
   }
 
   for lane in 0..lane_count {

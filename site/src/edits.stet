@@ -25,6 +25,23 @@ pub spec fn is_drawable(calendar: Calendar) -> Bool {
     }
 }
 
+pub fn can_draw(calendar: Calendar) -> Bool {
+  claim result == is_drawable(calendar)
+
+  ends = [calendar.first_spot(), calendar.last_spot()]
+  has_stray_stop = any day in 0..max_days {
+    any lane in 0..lane_count {
+      spot = Spot { day, lane }
+      calendar.has_stop(spot) and not is_midterm(calendar, spot) and not ends.has(spot)
+    }
+  }
+
+  not has_stray_stop
+    and ends.all(spot => calendar.has_stop(spot))
+    and calendar.routes()
+      .all(route => calendar.link(route) == :open and is_between_neighbors(route))
+}
+
 fn is_midterm(calendar: Calendar, spot: Spot) -> Bool { 0 < spot.day < calendar.days - 1 }
 
 fn is_between_neighbors(route: Route) -> Bool { (route.to.lane - route.from.lane).abs() <= 1 }

@@ -1,5 +1,7 @@
 import random
 import ./calendar { Calendar, Lane, Length, Route, Spot }
+import ./edits { Edit, Tool }
+import ./sketch
 
 // Names a spot by its lane's letter and its day, counting from 1, as in "t3".
 pub fn at(name: Str) -> Spot {
@@ -32,6 +34,19 @@ pub fn tangle(seed: u32) -> Calendar {
       calendar.set_link(Route { from, to }, if rng.chance(0.07) { :closed } else { :open })
       from = to
     }
+  }
+
+  calendar
+}
+
+// Draws a calendar by making the editor's changes at random. It may have no way through.
+pub fn doodle(seed: u32) -> Calendar {
+  var rng = random.new(seed), calendar = sketch.draw("c".repeat(rng.between(2, 10)))
+  for _ in 0..rng.below(60) {
+    tool = [Tool.stops, :stops, :dates, :dates, :routes][rng.below(5)]
+    changes = edits.offered(calendar, tool) + [Edit.add_day, :remove_day]
+    change = changes[rng.below(changes.size)]
+    if edits.can_make(calendar, change) { edits.make(edit calendar, change) }
   }
 
   calendar

@@ -1,5 +1,6 @@
 // A game with the people who play it. All the rest that the page shows follows from this.
 import json { Json }
+import ./draft { is_savable }
 import ./game { Game, Move, Side }
 import ./move_rules { is_allowed }
 import ./opponent { Skill }
@@ -72,10 +73,13 @@ spec fn are_allowed(game: Game, moves: [Move]) -> Bool {
 pub fn Sitting.is_lawful(self) -> Bool {
   spec term = @setup.term
   spec favored = if @setup.seat == :class { Side.class } else { :teacher }
-  claim result
-    == ((terms.all.has(term) or shuffle.is_quiz(term)) and are_allowed(term.start(favored), @moves))
+  spec is_known = terms.all.has(term) or shuffle.is_quiz(term) or is_savable(term)
+  claim result == (is_known and are_allowed(term.start(favored), @moves))
 
-  if not terms.all.has(@setup.term) and not shuffle.is_quiz(@setup.term) { return false }
+  if not (terms.all.has(@setup.term) or shuffle.is_quiz(@setup.term) or is_savable(@setup.term)) {
+    return false
+  }
+
   var position = @transcript().position_after(0)
   for move in @moves { position = position.try_after(move) else return false }
 

@@ -1,13 +1,17 @@
-// The calendars to play on. Each is on a knife's edge: the teacher can force a win if the class
-// starts with `steps`, and the class can if it starts with one more.
+// The calendars to play on. Each of the six is on a knife's edge: the teacher can force a win if
+// the class starts with `steps`, and the class can if it starts with one more.
 import json { Json }
+import ./calendar { Calendar }
+import ./drawing { Drawing }
 import ./game { Game, Side }
 import ./sketch
 
+// A term that someone has drawn has a drawing, in place of a moral and a sketch.
 pub data Term {
   title: Text,
   moral: Text,
   sketch: Text,
+  drawing: Drawing? = none,
   rounds: u8,
   dates: u8,
   steps: u8,
@@ -73,14 +77,18 @@ pub const all: List<Term> = [
   },
 ]
 
-// Sets the term up so that `favored` can win it.
+pub fn Term.is_drawn(self) -> Bool { @drawing is not none }
+
+pub fn Term.calendar(self) -> Calendar { @drawing?.calendar() else sketch.draw(@sketch) }
+
+// Sets the term up so that `favored` can win it, unless it's drawn, which favors nobody.
 pub fn Term.start(self, favored: Side) -> Game {
-  claim result.calendar == sketch.draw(@sketch) and result.turns_left == 2 * @rounds
-  claim result.steps == @steps + (if favored == :class { 1 } else { 0 })
+  claim result.calendar == @calendar() and result.turns_left == 2 * @rounds
+  claim result.steps == @steps + (if favored == :class and @drawing is none { 1 } else { 0 })
   claim result.dates_left == @dates and result.steps_for_sale == @steps_for_sale
 
-  steps = if favored == :class { @steps + 1 } else { @steps }
-  Game(sketch.draw(@sketch), @rounds, @dates, steps, @steps_for_sale)
+  steps = if favored == :class and not @is_drawn() { @steps + 1 } else { @steps }
+  Game(@calendar(), @rounds, @dates, steps, @steps_for_sale)
 }
 
 // Gives the term that follows this one in the list, unless it's the last or was made up.

@@ -5,7 +5,6 @@ import ./game { Side }
 import ./layout { Layout }
 import ./opponent { Skill }
 import ./play
-import ./sketch
 import ./terms { Term }
 import ./wording
 
@@ -48,7 +47,7 @@ view TermTile(term: Term, ...button) {
   <button class="plain term" aria-current={term == play.setup.term} ...>
     <Thumbnail term={term}/>
     <b>{term.title}</b>
-    <small>"{sketch.draw(term.sketch).days} days, {term.rounds} rounds"</small>
+    <small>"{term.calendar().days} days, {term.rounds} rounds"</small>
     for side in Side.all {
       earned = play.report_card.stars(term, side)
       <span class="record">
@@ -64,7 +63,7 @@ view TermTile(term: Term, ...button) {
 }
 
 view Thumbnail(term: Term) {
-  live calendar = sketch.draw(term.sketch)
+  live calendar = term.calendar()
   live grid = Layout { days: @calendar.days, is_tall: false }
 
   <svg class="thumbnail" viewBox="0 20 {@grid.size().text()}" aria-hidden="true">
