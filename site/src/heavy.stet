@@ -3,6 +3,7 @@
 import ./game { Move }
 import ./opponent { Skill }
 import ./shuffle
+import ./steps_needed
 import ./terms { Term }
 import ./transcript { Transcript }
 
@@ -13,3 +14,5 @@ export fn choose(played: Transcript, skill: Skill) -> Move {
 export fn winning_move(played: Transcript) -> Move? { opponent.winning_move(played.position()) }
 
 export fn make_term(seed: u32) -> Term { shuffle.make_term(seed) }
+
+export fn fewest_steps(term: Term) -> u8 { steps_needed.fewest(term) }
