@@ -7,6 +7,8 @@ import ./blackboard { Blackboard }
 import ./scoreboard { Scoreboard }
 import ./timetable { Timetable }
 import ./desk { Desk }
+import ./editing
+import ./editor { Editor }
 import ./help { Help }
 import ./keys
 import ./notebook { Notebook }
@@ -19,6 +21,14 @@ view Page() {
   var shows_help = false
   var listener = shortcuts.Listener()
 
+  task return_focus_from_editor {
+    loop {
+      await until editing.is_open
+      await until not editing.is_open
+      Window.focus("terms")
+    }
+  }
+
   <div
     class="school"
     on.keydown={if @listener.press(event, keys.commands) is some(id) { keys.perform(id) }}
@@ -29,23 +39,29 @@ view Page() {
         <p>"Can any day still come as a surprise?"</p>
       </hgroup>
       <div class="controls">
-        <Choices/>
-        <button on.click={@is_choosing_term = true}>
-          <Icon name={icons.calendar_days}/>"Terms"
-        </button>
+        if not editing.is_open {
+          <Choices/>
+          <button id="terms" on.click={@is_choosing_term = true}>
+            <Icon name={icons.calendar_days}/>"Terms"
+          </button>
+        }
         <button aria-label="How to play" on.click={@shows_help = true}>
           <Icon name={icons.circle_question_mark}/><span class="wide-only">"How to play"</span>
         </button>
       </div>
     </header>
-    <main>
-      <div class="front">
-        <Scoreboard/>
-        <Blackboard/>
-        <Desk/>
-      </div>
-      <Notebook/>
-    </main>
+    if editing.is_open {
+      <Editor/>
+    } else {
+      <main>
+        <div class="front">
+          <Scoreboard/>
+          <Blackboard/>
+          <Desk/>
+        </div>
+        <Notebook/>
+      </main>
+    }
     if @is_choosing_term { <Timetable on.close={@is_choosing_term = false}/> }
     if @shows_help { <Help on.close={@shows_help = false}/> }
     <dialog.ConfirmDialog/>

@@ -7,19 +7,22 @@ import ./scene
 import ./targets { Ripple, Targets }
 
 // This is the width at which the style sheets change to a phone's layout.
-fn is_narrow() -> Bool { Window.matches_media("(max-width: 44rem)") }
+const phone_width = "(max-width: 44rem)"
 
-pub view Blackboard() {
-  var is_tall = is_narrow()
+pub helper window_shape() {
+  pub var is_narrow = Window.matches_media(phone_width)
 
   task follow_window {
     loop {
       await Window.wait_for(["resize"])
-      @is_tall = is_narrow()
+      @is_narrow = Window.matches_media(phone_width)
     }
   }
+}
 
-  live grid = Layout { days: play.current.calendar.days, is_tall: @is_tall }
+pub view Blackboard() {
+  live shape = window_shape()
+  live grid = Layout { days: play.current.calendar.days, is_tall: @shape.is_narrow }
   live shown = match playback.current {
     some(showing) => showing.scene(playback.singled_out)
     none => scene.forecast(play.previewed.calendar, play.previewed.steps)

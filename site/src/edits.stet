@@ -138,7 +138,11 @@ fn remove_day(edit calendar: Calendar) {
 }
 
 // A tool says what a press on the board changes.
-pub type Tool = stops | dates | routes
+pub table Tool | label: Str | advice: Str {
+  stops        | "Stops"    | "Add a stop in an empty space, or rub one out."
+  dates        | "Dates"    | "Put a date on a stop, or take one off."
+  routes       | "Routes"   | "Add a route between two stops, or remove one."
+}
 
 // Lists the changes that a tool can make, from the first day to the last.
 pub fn offered(calendar: Calendar, tool: Tool) -> List<Edit> {

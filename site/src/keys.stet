@@ -1,5 +1,6 @@
 // The keyboard's shortcuts.
 import widgets/shortcuts { Command }
+import ./editing
 import ./play
 import ./playback
 
@@ -13,6 +14,7 @@ pub const commands: List<Command<Shortcut>> = [
 ]
 
 pub fn perform(shortcut: Shortcut) {
+  if editing.is_open { return }
   match shortcut {
     :take_back => play.take_back()
     :hint => play.ask_for_hint()

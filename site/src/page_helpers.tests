@@ -44,3 +44,20 @@ pub fn choose_term(tab: BrowserTab, title: Str) {
 pub fn click_each(tab: BrowserTab, labels: [Str]) {
   for label in labels { tab.click(label) }
 }
+
+// `start` is "Draw a term" or "Copy this term".
+pub fn open_editor(start: Str) -> BrowserTab {
+  tab = open_tab("/")
+  click_each(tab, ["Terms", start])
+  tab
+}
+
+pub fn put_dates(tab: BrowserTab, names: Str) {
+  tab.click("Dates")
+  for name in names.words() { tab.click(css("[aria-label^='Put a date on {name}']")) }
+}
+
+// Reads the editor's rounds, dates to add, steps and steps for sale.
+pub fn settings(tab: BrowserTab) -> Text {
+  ["Rounds", "Dates to add", "Steps", "Steps for sale"].map(label => tab.value(label)).join(" ")
+}

@@ -2,6 +2,7 @@
 import storage
 import worker
 import widgets/dialog
+import ./editing
 import ./game { Move }
 import ./heavy
 import ./playback
@@ -60,9 +61,9 @@ task return_to_verdict {
   }
 }
 
-// The game stands still while the page asks whether to start again.
+// The game stands still while the page asks whether to start again, or a term is being drawn.
 task take_pages_turn {
-  run while @is_pages_turn and not start.running
+  run while @is_pages_turn and not start.running and not editing.is_open
   restart on @on_board
 
   (so_far, skill) = (@played, @setup.skill)

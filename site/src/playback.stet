@@ -1,5 +1,6 @@
 // Plays the argument, by itself or a beat at a time.
 import ./calendar { Spot }
+import ./editing
 import ./game { Game }
 import ./hearing { Beat, Hearing }
 
@@ -19,7 +20,7 @@ table time_to_read(beat: Beat) -> Duration {
 }
 
 task advance {
-  run while @is_playing
+  run while @is_playing and not editing.is_open
   restart on @current
 
   showing = @current else return

@@ -1,6 +1,8 @@
 // The dialog in which to choose a term.
 import icons { Icon }
 import widgets/dialog
+import ./draft { Draft }
+import ./editing
 import ./game { Side }
 import ./layout { Layout }
 import ./opponent { Skill }
@@ -9,6 +11,11 @@ import ./terms { Term }
 import ./wording
 
 pub view Timetable(on.close) {
+  fn draw(start: Draft) {
+    editing.open(start)
+    on.close()
+  }
+
   <dialog.Dialog class="timetable" aria-label="Choose a term" on.close={on.close()}>
     <header>
       <h2>"Choose a term"</h2>
@@ -40,6 +47,12 @@ pub view Timetable(on.close) {
       <Icon name={icons.dices}/>
       "Pop quiz: make up a new calendar"
     </button>
+    <div class="row">
+      <button on.click={draw(Draft.blank())}><Icon name={icons.pencil}/>"Draw a term"</button>
+      <button on.click={draw(Draft.copy_of(play.setup.term))}>
+        <Icon name={icons.copy_plus}/>"Copy this term"
+      </button>
+    </div>
   </dialog.Dialog>
 }
 

@@ -1,5 +1,6 @@
 // Shows the tips. A tooltip keeps the words that it opened with, so it's put away if they change.
 import widgets/tooltips
+import ./editing
 import ./play
 import ./playback
 
@@ -7,7 +8,12 @@ pub view Tips() {
   var edition = 0
 
   task drop_stale_tip {
-    restart on play.setup, play.previewed, playback.current, playback.is_playing
+    restart on play.setup,
+      play.previewed,
+      playback.current,
+      playback.is_playing,
+      editing.current,
+      editing.is_open
 
     await next_draw()
     (showing, _) = Window.find("[role=tooltip]", "").first() else return

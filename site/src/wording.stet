@@ -1,5 +1,6 @@
 // The sentences that describe moves and positions.
 import ./calendar { Route }
+import ./edits { Edit }
 import ./game { Game, Move, Refusal, Side }
 import ./names { full_name, name }
 import ./opponent { safe_dates }
@@ -28,6 +29,19 @@ pub fn command(move: Move) -> Text {
     :close(route) => "Close {route_name(route)}"
     :buy_step => "Buy a step"
     :pass => "Pass"
+  }
+}
+
+pub fn edit_command(change: Edit) -> Text {
+  match change {
+    :add_stop(spot) => "Add {full_name(spot)}"
+    :rub_out(spot) => "Rub out {full_name(spot)}"
+    :add_date(spot) => "Put a date on {full_name(spot)}"
+    :remove_date(spot) => "Take the date off {full_name(spot)}"
+    :add_route(route) => "Join {route_name(route)}"
+    :remove_route(route) => "Remove {route_name(route)}"
+    :add_day => "Add a day"
+    :remove_day => "Remove a day"
   }
 }
 

@@ -1,0 +1,59 @@
+// The term that's in the editor, and what changes it.
+import router
+import extra/undo
+import widgets/dialog
+import ./calendar { Calendar }
+import ./draft { Draft }
+import ./edits { Edit }
+
+const leaving_question = "Leave without saving?"
+
+pub var is_open = false
+pub var current = Draft.blank()
+
+var as_opened = Draft.blank()
+var history = undo.History<Calendar>.new(max_steps: u32.max_value())
+
+pub live can_undo = @history.can_undo()
+live has_changes = @is_open and @current != @as_opened
+
+task ask_before_reloading {
+  run while @has_changes
+
+  await router.ask_before_leaving(leaving_question)
+}
+
+pub fn open(start: Draft) {
+  @is_open = true
+  @current = start
+  @as_opened = start
+  @history.clear()
+}
+
+// This is for the title and the figures, which Undo leaves alone.
+pub fn set(take changed: Draft) { @current = changed }
+
+pub fn make(change: Edit) {
+  @history.change(edit @current.calendar, it => edits.make(edit it, change))
+}
+
+pub fn undo_change() { @history.undo(edit @current.calendar) }
+
+pub action leave() {
+  skip if running
+
+  if await may_leave() { close() }
+}
+
+fn may_leave() -> Bool {
+  not @has_changes
+    or await dialog.confirm(
+      leaving_question,
+      detail: "Your changes to this term will be lost.",
+      accept: "Leave",
+      decline: "Keep drawing",
+      is_destructive: true,
+    )
+}
+
+fn close() { @is_open = false }
