@@ -1,5 +1,6 @@
 // The editor, which takes the game's place while a term is being drawn.
 import icons { Icon }
+import ./best_play { BestPlay }
 import ./blackboard { window_shape }
 import ./board { Board }
 import ./draft { Draft, max_rounds, max_steps, max_supply }
@@ -91,7 +92,13 @@ view EditorDesk(edit tool: Tool) {
   <section class="desk" aria-label="Your desk" tabindex="-1">
     <div class="captions">
       <div class="caption" role="status">
+        <BestPlay current={editing.current}/>
         <p>{@tool.advice}</p>
+      </div>
+      // This holds room for the longest caption, so that an answer's arrival moves no button.
+      <div class="spacer">
+        <h2>{wording.best_play(max_steps)}</h2>
+        <p>{Tool.routes.advice}</p>
       </div>
     </div>
     <div class="buttons">

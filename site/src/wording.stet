@@ -79,6 +79,8 @@ pub fn outlook(game: Game) -> Text {
   "Against {steps(game.steps)}, {if count == 0 { "no date" } else { dates(count) }} would survive."
 }
 
+pub fn best_play(needed: Int) -> Text { "With best play, the class needs {steps(needed)} to win" }
+
 // Says what would come of a move, or why it can't be made.
 pub fn consequence(game: Game, move: Move) -> Text {
   next = game.after(move) catch refusal { return why_not(refusal) }
