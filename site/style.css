@@ -120,7 +120,10 @@ main { display: grid; grid-template-columns: minmax(0, 1fr) 21rem; gap: 1.125rem
 }
 
 .notebook :is(h2, h3, p) { margin: 0; line-height: 22px }
-.notebook h2 { font-size: 1.25rem }
+.notebook h2 { font-size: 1.25rem; white-space: pre-wrap }
+
+/* A drawn term's title may be one long word. */
+.notebook h2, dialog.confirm { overflow-wrap: anywhere }
 .notebook h3 { margin-top: 22px; font-size: 1rem; font-style: italic; color: #b5321f }
 
 @media (max-width: 64rem) {

@@ -18,13 +18,19 @@ const config = site.Config { base: "./", wasm: ["site/src/heavy"] }
 
 view Page() {
   var is_choosing_term = false
+  var just_saved: Text? = none
   var shows_help = false
   var listener = shortcuts.Listener()
+
+  fn close_terms() {
+    @is_choosing_term = false
+    @just_saved = none
+  }
 
   task return_focus_from_editor {
     loop {
       await until editing.is_open
-      await until not editing.is_open
+      await until not editing.is_open and not @is_choosing_term
       Window.focus("terms")
     }
   }
@@ -51,7 +57,12 @@ view Page() {
       </div>
     </header>
     if editing.is_open {
-      <Editor/>
+      <Editor
+        on.saved={
+          @just_saved = value
+          @is_choosing_term = true
+        }
+      />
     } else {
       <main>
         <div class="front">
@@ -62,7 +73,9 @@ view Page() {
         <Notebook/>
       </main>
     }
-    if @is_choosing_term { <Timetable on.close={@is_choosing_term = false}/> }
+    if @is_choosing_term {
+      <Timetable just_saved={@just_saved} on.close={close_terms()}/>
+    }
     if @shows_help { <Help on.close={@shows_help = false}/> }
     <dialog.ConfirmDialog/>
     <Tips/>

@@ -1,4 +1,5 @@
 // A term as it stands in the editor, and the rules for saving one.
+import json
 import unicode
 import ./calendar { Calendar }
 import ./drawing { Drawing, are_alike }
@@ -107,4 +108,12 @@ pub fn is_savable(term: Term) -> Bool {
     and edits.can_draw(draft.calendar)
     and draft.needs().is_empty()
     and draft.term() == term
+}
+
+// Reads a drawn term from its JSON, in storage or in a link.
+pub fn read_term(text: Str) -> Term? {
+  claim if result is some(term) { keeps_the_rules(term) }
+
+  term = try json.try_decode<Term>(text)
+  if is_savable(term) { term } else { none }
 }

@@ -5,13 +5,20 @@ import widgets/dialog
 import ./calendar { Calendar }
 import ./draft { Draft }
 import ./edits { Edit }
+import ./shelf { Kept }
 
 const leaving_question = "Leave without saving?"
+
+pub type Setback = unfinished | browser_refused
 
 pub var is_open = false
 pub var current = Draft.blank()
 
+// This is why the latest Save didn't work.
+pub var setback: Setback? = none
+
 var as_opened = Draft.blank()
+var original: Kept? = none
 var history = undo.History<Calendar>.new(max_steps: u32.max_value())
 
 pub live can_undo = @history.can_undo()
@@ -23,10 +30,12 @@ task ask_before_reloading {
   await router.ask_before_leaving(leaving_question)
 }
 
-pub fn open(start: Draft) {
+pub fn open(start: Draft, replacing: Kept?) {
   @is_open = true
   @current = start
   @as_opened = start
+  @original = replacing
+  @setback = none
   @history.clear()
 }
 
@@ -38,6 +47,18 @@ pub fn make(change: Edit) {
 }
 
 pub fn undo_change() { @history.undo(edit @current.calendar) }
+
+// Gives the term's id in My terms, unless it can't be saved.
+pub fn save() -> Text? {
+  if not @current.needs().is_empty() {
+    @setback = :unfinished
+    return none
+  }
+
+  id = shelf.save(@current.term(), @original)
+  if id is none { @setback = :browser_refused } else { close() }
+  id
+}
 
 pub action leave() {
   skip if running

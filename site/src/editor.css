@@ -4,6 +4,7 @@
 .settings > * { margin: 0 }
 .settings h2 { grid-column: 1 / -1; font-size: 1.375rem; outline: none }
 .title { grid-column: span 2 }
+.setback { flex-basis: 100%; font-weight: 600 }
 
 @media (max-width: 64rem) {
   .editor { grid-template-columns: minmax(0, 1fr); gap: 0.5rem }

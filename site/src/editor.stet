@@ -11,7 +11,7 @@ import ./layout { Layout }
 import ./scene
 import ./wording
 
-pub view Editor() {
+pub view Editor(on.saved: Text) {
   var tool = Tool.stops
   live shape = window_shape()
   live calendar = editing.current.calendar
@@ -25,7 +25,7 @@ pub view Editor() {
           <EditTargets calendar={@calendar} tool={@tool} grid={@grid}/>
         </Board>
       </section>
-      <EditorDesk tool={edit @tool}/>
+      <EditorDesk tool={edit @tool} on.save={if editing.save() is some(id) { on.saved(id) }}/>
     </div>
   </main>
 }
@@ -88,8 +88,9 @@ view DayButton(change: Edit) {
   </button>
 }
 
-view EditorDesk(edit tool: Tool) {
+view EditorDesk(edit tool: Tool, on.save) {
   <section class="desk" aria-label="Your desk" tabindex="-1">
+    <Setback/>
     <div class="captions">
       <div class="caption" role="status">
         <BestPlay current={editing.current}/>
@@ -112,7 +113,20 @@ view EditorDesk(edit tool: Tool) {
           <Icon name={icons.undo_2}/>"Undo"
         </button>
         <button on.click={editing.leave()}>"Close"</button>
+        <button class="primary" on.click={on.save()}>"Save"</button>
       </div>
     </div>
   </section>
+}
+
+view Setback() {
+  live needs = editing.current.needs()
+
+  if editing.setback == :browser_refused {
+    <p class="setback danger" role="alert">
+      "This browser wouldn't save the term. Your drawing is still here."
+    </p>
+  } else if editing.setback == :unfinished and not @needs.is_empty() {
+    <p class="setback danger" role="alert">{wording.why_unsaved(@needs)}</p>
+  }
 }

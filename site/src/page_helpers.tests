@@ -61,3 +61,13 @@ pub fn put_dates(tab: BrowserTab, names: Str) {
 pub fn settings(tab: BrowserTab) -> Text {
   ["Rounds", "Dates to add", "Steps", "Steps for sale"].map(label => tab.value(label)).join(" ")
 }
+
+pub fn save_as(tab: BrowserTab, title: Str) {
+  tab.type("Title", title)
+  tab.click("Save")
+}
+
+// These two need Terms to be open.
+pub fn my_titles(tab: BrowserTab) -> List<Text> { tab.texts(css(".my-terms .term b")) }
+
+pub fn play_mine(tab: BrowserTab, title: Str) { tab.click(css(".my-terms .term b", text: title)) }

@@ -18,7 +18,7 @@ pub data Term {
   steps_for_sale: u8,
 }
 
-Term is Json
+Term is Json { is_saved = true }
 
 pub const all: List<Term> = [
   Term {

@@ -3,9 +3,9 @@ header { display: flex; align-items: center; justify-content: space-between }
 h2 { margin: 0; font-size: 1.5rem }
 
 .terms { display: grid; grid-template-columns: repeat(auto-fill, minmax(min(13rem, 40%), 1fr)); gap: 0.75rem }
-.term { display: grid; grid-template-columns: 100%; align-content: start; gap: 0; padding: 0.5rem; text-align: left; border: 2px solid var(--border); border-radius: 12px }
+.term { display: grid; grid-template-columns: 100%; align-content: start; gap: 0; padding: 0.5rem; text-align: left; border: 2px solid var(--border); border-radius: 12px; scroll-margin-bottom: 3.5rem }
 .term:hover, .term[aria-current=true] { border-color: var(--primary) }
-.term b { margin-top: 0.375rem; font: 700 1.0625rem var(--font-heading) }
+.term b { margin-top: 0.375rem; font: 700 1.0625rem var(--font-heading); white-space: pre-wrap; overflow-wrap: anywhere }
 .term small { margin-bottom: 0.25rem; color: var(--muted-foreground) }
 
 .thumbnail { width: 100%; height: auto; aspect-ratio: 2; background: var(--slate); border-radius: 7px }

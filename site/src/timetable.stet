@@ -1,21 +1,15 @@
 // The dialog in which to choose a term.
 import icons { Icon }
 import widgets/dialog
-import ./draft { Draft }
-import ./editing
 import ./game { Side }
 import ./layout { Layout }
+import ./my_terms { MyTerms }
 import ./opponent { Skill }
 import ./play
 import ./terms { Term }
 import ./wording
 
-pub view Timetable(on.close) {
-  fn draw(start: Draft) {
-    editing.open(start)
-    on.close()
-  }
-
+pub view Timetable(just_saved: Text?, on.close) {
   <dialog.Dialog class="timetable" aria-label="Choose a term" on.close={on.close()}>
     <header>
       <h2>"Choose a term"</h2>
@@ -24,7 +18,7 @@ pub view Timetable(on.close) {
       </button>
     </header>
     <p>
-      "Whichever side you take, the class's steps are set so that you can win. A Sleepy opponent is worth one star, a Sharp one two, and a Ruthless one three."
+      "In these six, the class's steps are set so that you can win, whichever side you take. A Sleepy opponent is worth one star, a Sharp one two, and a Ruthless one three."
     </p>
     <div class="terms">
       for term in terms.all key term.title {
@@ -47,21 +41,16 @@ pub view Timetable(on.close) {
       <Icon name={icons.dices}/>
       "Pop quiz: make up a new calendar"
     </button>
-    <div class="row">
-      <button on.click={draw(Draft.blank())}><Icon name={icons.pencil}/>"Draw a term"</button>
-      <button on.click={draw(Draft.copy_of(play.setup.term))}>
-        <Icon name={icons.copy_plus}/>"Copy this term"
-      </button>
-    </div>
+    <MyTerms just_saved={just_saved} on.close={on.close()}/>
   </dialog.Dialog>
 }
 
-view TermTile(term: Term, ...button) {
+pub view TermTile(term: Term, ...button) {
   <button class="plain term" aria-current={term == play.setup.term} ...>
     <Thumbnail term={term}/>
     <b>{term.title}</b>
-    <small>"{term.calendar().days} days, {term.rounds} rounds"</small>
-    for side in Side.all {
+    <small>"{term.calendar().days} days, {Int(term.rounds).with_noun("round", "rounds")}"</small>
+    for side in Side.all if not term.is_drawn() {
       earned = play.report_card.stars(term, side)
       <span class="record">
         {wording.side_name(side)}

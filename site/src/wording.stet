@@ -1,5 +1,6 @@
 // The sentences that describe moves and positions.
 import ./calendar { Route }
+import ./draft { Need, max_title_length }
 import ./edits { Edit }
 import ./game { Game, Move, Refusal, Side }
 import ./names { full_name, name }
@@ -80,6 +81,18 @@ pub fn outlook(game: Game) -> Text {
 }
 
 pub fn best_play(needed: Int) -> Text { "With best play, the class needs {steps(needed)} to win" }
+
+pub fn why_unsaved(needs: [Need]) -> Text {
+  "To be saved, it needs {listed(needs.map(need_name))}."
+}
+
+fn need_name(need: Need) -> Text {
+  match need {
+    :title => "a title"
+    :shorter_title => "a title of at most {max_title_length} characters"
+    :way => "a way through"
+  }
+}
 
 // Says what would come of a move, or why it can't be made.
 pub fn consequence(game: Game, move: Move) -> Text {

@@ -1,0 +1,78 @@
+// The part of Terms that lists the terms that have been drawn, and starts a new one.
+import icons { Icon }
+import storage
+import widgets/dialog
+import ./draft { Draft }
+import ./editing
+import ./play
+import ./shelf { Kept }
+import ./timetable { TermTile }
+
+pub view MyTerms(just_saved: Text?, on.close) {
+  var all = shelf.list()
+  var has_failed_to_delete = false
+  live other_tabs = storage.watch(shelf.key_prefix, on.outside_change: @all = shelf.list())
+
+  fn draw(start: Draft, replacing: Kept? = none) {
+    editing.open(start, replacing)
+    on.close()
+  }
+
+  action delete(kept: Kept) {
+    skip if running
+
+    is_sure = await dialog.confirm(
+      "Delete this term?",
+      detail: "“{kept.term.title}” will be gone from My terms. Links to it will still work.",
+      accept: "Delete",
+      decline: "Keep it",
+      is_destructive: true,
+    )
+    if not is_sure { return }
+    @has_failed_to_delete = not shelf.delete(kept.id)
+    @all = shelf.list()
+  }
+
+  <section class="my-terms" aria-label="My terms" tabindex="-1">
+    <div class="row">
+      <h3>"My terms"</h3>
+      <button on.click={draw(Draft.blank())}><Icon name={icons.pencil}/>"Draw a term"</button>
+      <button on.click={draw(Draft.copy_of(play.setup.term))}>
+        <Icon name={icons.copy_plus}/>"Copy this term"
+      </button>
+    </div>
+    <p>
+      "In a term that you draw, the class has just the steps that you give it, and there are no stars."
+    </p>
+    if @has_failed_to_delete {
+      <p role="alert" class="danger">"This browser wouldn't delete that term."</p>
+    }
+    <ul>
+      for kept in @all {
+        title = kept.term.title
+        <li>
+          <TermTile
+            term={kept.term}
+            autofocus={just_saved == kept.id}
+            on.click={
+              play.start_term(kept.term)
+              on.close()
+            }
+          />
+          <div class="row">
+            <button
+              class="small"
+              aria-label="Edit {title}"
+              on.click={draw(Draft.copy_of(kept.term), replacing: kept)}
+            >
+              "Edit"
+            </button>
+            <button class="small ghost" aria-label="Delete {title}" on.click={delete(kept)}>
+              "Delete"
+            </button>
+          </div>
+        </li>
+      }
+    </ul>
+  </section>
+}

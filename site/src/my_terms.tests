@@ -1,0 +1,140 @@
+import test_tabs { BrowserTab, css, open_tab, role, wait }
+import ./page_helpers {
+  at_rest, cards, click_each, my_titles, open_editor, put_dates, save_as, settings,
+}
+
+with test_tabs
+
+fn titles_on_a_later_visit() -> List<Text> {
+  tab = open_tab("/")
+  tab.click("Terms")
+  my_titles(tab)
+}
+
+fn open_with_terms(titles: [Str]) -> BrowserTab {
+  tab = open_tab("/")
+  tab.click("Terms")
+  for title in titles {
+    tab.click("Draw a term")
+    save_as(tab, title)
+    wait(1s)
+  }
+
+  tab
+}
+
+test "saving says what's missing, until it's there" {
+  tab = open_editor("Draw a term")
+  tab.click("Rub out Biology (Wed 3)")
+  expect tab.texts(role(:alert)).is_empty()
+  save_as(tab, "   ")
+  expect tab.texts(role(:alert)) == ["To be saved, it needs a title and a way through."]
+  save_as(tab, "Mine")
+  expect tab.texts(role(:alert)) == ["To be saved, it needs a way through."]
+  tab.click("Undo")
+  expect tab.texts(role(:alert)).is_empty()
+  save_as(tab, "x".repeat(41))
+  expect tab.texts(role(:alert)) == ["To be saved, it needs a title of at most 40 characters."]
+  expect titles_on_a_later_visit().is_empty()
+  save_as(tab, "  Mine ")
+  expect my_titles(tab) == ["Mine"] and tab.is_focused(css(".my-terms .term"))
+  tab.click("Edit Mine")
+  expect tab.value("Title") == "Mine"
+}
+
+test "a term comes back as it was drawn, with the stops that no way passes" {
+  tab = open_editor("Copy this term")
+  click_each(tab, ["Rub out Zoo (Tue 2)", "Add a day"])
+  for (figure, value) in [
+    ("Rounds", 1), ("Dates to add", 3), ("Steps", 10), ("Steps for sale", 0),
+  ] {
+    tab.type(figure, "{value}")
+  }
+
+  wait(1s)
+
+  // All that differs when it's opened again is that there's nothing to undo.
+  drawn = at_rest(tab).map(part => part.replace("[Undo]", "[Undo, disabled]"))
+  tab.click("Save")
+  tab.reload()
+  tab.click("Terms")
+  expect tab.texts(css(".my-terms .term")) == ["The First Week 6 days, 1 round"]
+  expect ["circle", ".date", "path"].map(part => tab.count(css(".my-terms .thumbnail {part}")))
+    == [9, 4, 9]
+  tab.click("Edit The First Week")
+  wait(1s)
+  expect at_rest(tab) == drawn
+    and settings(tab) == "1 3 10 0"
+    and cards(tab, "cut_off") == ["Museum"]
+  expect tab.browser_messages().is_empty()
+}
+
+test "titles may repeat, and editing or deleting one term leaves the others" {
+  tab = open_with_terms(["A", "A", "A"])
+  tab.click(css(".my-terms li:nth-child(2) [aria-label='Edit A']"))
+  save_as(tab, "B")
+  expect my_titles(tab) == ["A", "B", "A"]
+  first = css(".my-terms li:first-child [aria-label='Delete A']")
+  click_each(tab, [first, "Keep it"])
+  expect my_titles(tab) == ["A", "B", "A"]
+  click_each(tab, [first, "Delete"])
+  expect my_titles(tab) == ["B", "A"] and titles_on_a_later_visit() == ["B", "A"]
+}
+
+test "if the browser won't save, the editor says so and keeps the drawing" {
+  tab = open_editor("Draw a term")
+  put_dates(tab, "Math")
+  tab.set_storage_full(true)
+  save_as(tab, "Mine")
+  expect tab.texts(role(:alert))
+    == ["This browser wouldn't save the term. Your drawing is still here."]
+  click_each(tab, ["Close", "Keep drawing"])
+  expect cards(tab, "doomed") == ["Math"] and titles_on_a_later_visit().is_empty()
+  tab.set_storage_full(false)
+  tab.click("Save")
+  expect my_titles(tab) == ["Mine"]
+}
+
+test "two tabs that are drawing at once keep both terms" {
+  (tab, other) = (open_editor("Draw a term"), open_editor("Draw a term"))
+  save_as(tab, "A")
+  save_as(other, "B")
+  for titles in [my_titles(tab), my_titles(other), titles_on_a_later_visit()] {
+    expect titles.sorted() == ["A", "B"]
+  }
+}
+
+test "an edit is kept, and loses nothing, if another tab has meanwhile changed or deleted the term" {
+  (tab, other) = (open_with_terms(["A"]), open_with_terms([]))
+  tab.click("Edit A")
+  is_deleted = each(true, false)
+  if is_deleted {
+    click_each(other, ["Delete A", "Delete"])
+  } else {
+    other.click("Edit A")
+    save_as(other, "Theirs")
+  }
+
+  save_as(tab, "Mine")
+  expect titles_on_a_later_visit().join(" ") == (if is_deleted { "Mine" } else { "Theirs Mine" })
+}
+
+test "a term that's damaged or against the rules is left out, and costs no other" {
+  tab = open_with_terms(["A", "B", "C"])
+  key = tab.stored_keys(:local).filter(key => key.starts_with(shelf.key_prefix))[1]
+  saved = tab.stored(:local, key) else panic("B was saved")
+  tab.store(
+    :local,
+    key,
+    each(
+      "",
+      saved[..60],
+      saved.replace(`"rounds":2`, `"rounds":4`),
+      saved.replace(`"days":5`, `"days":4`),
+    ),
+  )
+  tab.reload()
+  click_each(tab, ["Terms", "Draw a term"])
+  save_as(tab, "D")
+  expect my_titles(tab) == ["A", "C", "D"]
+}
