@@ -2,12 +2,24 @@
 import ./play
 import ./wording
 
-pub view Diary() {
+pub view Heading() {
   <h2>{play.setup.term.title}</h2>
-  <p><i>{play.setup.term.moral}</i></p>
+  <p>
+    <i>
+      if play.setup.term.is_drawn() {
+        "This term was drawn by hand. No win is promised, and it earns no stars."
+      } else {
+        {play.setup.term.moral}
+      }
+    </i>
+  </p>
   if play.is_unsaved {
     <p role="alert"><b>"This game couldn't be saved, so a reload would lose it."</b></p>
   }
+}
+
+pub view Diary() {
+  <Heading/>
   if play.played.moves.size < 2 {
     <h3>"“There will be a surprise exam.”"</h3>
     <p>

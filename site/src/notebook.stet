@@ -1,5 +1,6 @@
 // The notebook beside the board.
-import ./diary { Diary }
+import ./diary { Diary, Heading }
+import ./play
 import ./playback
 import ./reasons { Reasons }
 
@@ -14,6 +15,8 @@ pub view Notebook() {
   }
 
   <section id="notebook" class="notebook" aria-label="Notebook" tabindex="0">
+    // A term with no rounds has no diary to give its title.
+    if play.setup.term.rounds == 0 { <header><Heading/></header> }
     if playback.current is some(showing) { <Reasons showing={showing}/> } else { <Diary/> }
   </section>
 }

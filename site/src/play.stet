@@ -6,7 +6,7 @@ import ./editing
 import ./game { Move }
 import ./heavy
 import ./playback
-import ./progress { Progress, Win }
+import ./progress { Progress, win_in }
 import ./seat { holds }
 import ./sitting { Setup, Sitting }
 import ./terms { Term }
@@ -113,11 +113,18 @@ fn clear_board(chosen: Setup) {
     it.seat = chosen.seat
     it.skill = chosen.skill
   })
+
+  // With no rounds, the argument starts at once.
+  if @current.is_over() { finish() }
 }
 
 pub fn start_term(term: Term) { start(Setup { ..@setup, term }) }
 
-pub fn start_pop_quiz() { start(@setup, is_quiz: true) }
+// A term with no rounds can't stand in for the quiz, since its argument would start.
+pub fn start_pop_quiz() {
+  term = if @setup.term.rounds > 0 { @setup.term } else { @report_card.opening(none).setup.term }
+  start(Setup { ..@setup, term }, is_quiz: true)
+}
 
 // Shows how the argument would go if the game ended now.
 pub fn rehearse() {
@@ -160,10 +167,7 @@ fn add(move: Move) {
 
 fn finish() {
   playback.open(@current)
-  if @has_won and terms.all.has(@setup.term) {
-    win = Win { term: @setup.term.title, side: @current.leader(), skill: @setup.skill }
-    @saved.change(it => it.add(win))
-  }
+  if win_in(@setup, @current) is some(win) { @saved.change(it => it.add(win)) }
 }
 
 fn put_on_board(take changed: Sitting) {

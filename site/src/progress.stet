@@ -1,6 +1,6 @@
 // What's kept in the browser between visits: the wins, and the latest choices.
 import json { Json }
-import ./game { Side }
+import ./game { Game, Side }
 import ./opponent { Skill }
 import ./seat { Seat }
 import ./sitting { Setup, Sitting }
@@ -24,6 +24,20 @@ pub fn Progress.add(edit self, win: Win) {
   claim every other: Win { @wins.has(other) == (other == win or old @wins.has(other)) }
 
   if not @wins.has(win) { @wins.push(win) }
+}
+
+// Gives the win that a game has earned, if any.
+pub fn win_in(setup: Setup, game: Game) -> Win? {
+  claim (result is not none) == (setup.seat.has_won(game) and terms.all.has(setup.term))
+  claim if result is some(win) {
+    win == Win { term: setup.term.title, side: game.leader(), skill: setup.skill }
+  }
+
+  // A drawn term earns nothing, even with the title and the calendar of one of the six.
+  claim if setup.term.drawing is not none { result is none }
+
+  if not setup.seat.has_won(game) or not terms.all.has(setup.term) { return none }
+  Win { term: setup.term.title, side: game.leader(), skill: setup.skill }
 }
 
 // Counts the stars for the hardest opponent that's been beaten.

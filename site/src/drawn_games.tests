@@ -1,0 +1,100 @@
+// These are about playing a term that's been drawn.
+import test_tabs { BrowserTab, becomes_true, css, open_tab, role, wait }
+import ./page_helpers {
+  at_rest, caption, cards, click_each, moves, my_titles, numbers, open_editor, play_mine, put_dates,
+  save_as,
+}
+
+with test_tabs
+
+fn save_the_classic() -> BrowserTab {
+  tab = open_editor("Draw a term")
+  put_dates(tab, "Math History Biology Poetry Physics")
+  tab.type("Rounds", "0")
+  tab.type("Steps", "5")
+  save_as(tab, "The Classic")
+  tab
+}
+
+test "with no rounds the argument starts at once, and the class has exactly the term's steps" {
+  tab = save_the_classic()
+  play_mine(tab, "The Classic")
+  expect caption(tab)[0] == "The class makes its case"
+  expect tab.texts(css(".notebook h2")) == ["The Classic", "The argument"]
+  for name in ["Physics", "Poetry", "Biology", "History", "Math"] {
+    expect becomes_true(4s, () => cards(tab, "accused") == [name])
+  }
+
+  wait(4s)
+  expect caption(tab)[0] == "No surprise is possible The class wins"
+  click_each(tab, ["Terms", "Edit The Classic"])
+  tab.type("Steps", "4")
+  tab.click("Save")
+  play_mine(tab, "The Classic")
+  click_each(tab, ["Class", "Skip to the verdict"])
+  expect cards(tab, "surprise") == ["Math"]
+  tab.click("Play again")
+  expect caption(tab)[0] == "The class makes its case"
+  tab.reload()
+  expect cards(tab, "surprise") == ["Math"]
+}
+
+test "a game with no rounds says if it isn't saved, and isn't argued again while a quiz is made" {
+  tab = save_the_classic()
+  tab.set_storage_full(true)
+  play_mine(tab, "The Classic")
+  expect tab.has_text(css(".notebook"), "This game couldn't be saved")
+  tab.set_storage_full(false)
+  click_each(tab, ["Terms", "Pop quiz: make up a new calendar"])
+  expect caption(tab) == ["Drawing up a calendar…"]
+}
+
+test "a win on an exact copy of The First Week earns no star, against any opponent" {
+  tab = open_editor("Copy this term")
+  tab.click("Save")
+  play_mine(tab, "The First Week")
+  tab.type("Opponent", each("sleepy", "sharp", "ruthless"))
+  for _ in 0..2 {
+    tab.click("Hint")
+    wait(1s)
+    tab.click(css(".hinted"))
+    wait(2s)
+  }
+
+  tab.click("Skip to the verdict")
+  expect tab.texts(css(".result")) == ["You win"] and not tab.is_visible("Next term")
+  tab.click("Terms")
+  expect tab.count(css(".earned")) == 0 and tab.count(css(".my-terms .stars")) == 0
+}
+
+test "editing or deleting a term doesn't change a game that was begun on it" {
+  (tab, other) = (open_editor("Draw a term"), open_editor("Draw a term"))
+  save_as(tab, "A")
+  save_as(other, "B")
+  play_mine(tab, "A")
+  click_each(tab, ["Both", "Put a date on Math (Mon 1)"])
+  before = at_rest(tab)
+  click_each(tab, ["Terms", "Edit A"])
+  put_dates(tab, "Physics")
+  tab.click("Save")
+  play_mine(tab, "A")
+  tab.click("Keep playing")
+  tab.reload()
+  expect at_rest(tab) == before
+  click_each(tab, ["Terms", "Delete A", "Delete"])
+  tab.reload()
+  expect at_rest(tab) == before and numbers(tab) == ["Math 1"] and moves(tab).size == 1
+  tab.click("Terms")
+  expect my_titles(tab) == ["B"]
+}
+
+test "a saved game is dropped if its term is one that the editor couldn't save" {
+  tab = save_the_classic()
+  play_mine(tab, "The Classic")
+  saved = tab.stored(:local, "exam-nobody-expects-game") else panic("the game was saved")
+  (was, now) =
+    each((`"steps":5`, `"steps":0`), (`"rounds":0`, `"rounds":4`), (`"days":5`, `"days":6`))
+  tab.store(:local, "exam-nobody-expects-game", saved.replace(was, now))
+  tab.reload()
+  expect tab.texts(css(".notebook h2")) == ["The First Week"]
+}
