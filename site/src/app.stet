@@ -6,15 +6,19 @@ import ./choices { Choices }
 import ./blackboard { Blackboard }
 import ./scoreboard { Scoreboard }
 import ./timetable { Timetable }
+import ./copier { BrowserCopier, Copier }
 import ./desk { Desk }
 import ./editing
 import ./editor { Editor }
 import ./help { Help }
 import ./keys
+import ./link_opener { LinkOpener }
 import ./notebook { Notebook }
 import ./tips { Tips }
 
 const config = site.Config { base: "./", wasm: ["site/src/heavy"] }
+
+with Copier = BrowserCopier {}
 
 view Page() {
   var is_choosing_term = false
@@ -22,7 +26,8 @@ view Page() {
   var shows_help = false
   var listener = shortcuts.Listener()
 
-  fn close_terms() {
+  fn close_dialogs() {
+    @shows_help = false
     @is_choosing_term = false
     @just_saved = none
   }
@@ -56,6 +61,7 @@ view Page() {
         </button>
       </div>
     </header>
+    <LinkOpener on.arrive={close_dialogs()}/>
     if editing.is_open {
       <Editor
         on.saved={
@@ -74,7 +80,7 @@ view Page() {
       </main>
     }
     if @is_choosing_term {
-      <Timetable just_saved={@just_saved} on.close={close_terms()}/>
+      <Timetable just_saved={@just_saved} on.close={close_dialogs()}/>
     }
     if @shows_help { <Help on.close={@shows_help = false}/> }
     <dialog.ConfirmDialog/>

@@ -56,25 +56,29 @@ pub fn save() -> Text? {
   }
 
   id = shelf.save(@current.term(), @original)
-  if id is none { @setback = :browser_refused } else { close() }
+  if id is none { @setback = :browser_refused } else { @is_open = false }
   id
 }
 
 pub action leave() {
   skip if running
 
-  if await may_leave() { close() }
+  _ = await try_to_leave()
 }
 
-fn may_leave() -> Bool {
-  not @has_changes
-    or await dialog.confirm(
-      leaving_question,
-      detail: "Your changes to this term will be lost.",
-      accept: "Leave",
-      decline: "Keep drawing",
-      is_destructive: true,
-    )
+// Returns false if the person would sooner keep drawing.
+pub fn try_to_leave() -> Bool {
+  if @has_changes and not await agrees_to_leave() { return false }
+  @is_open = false
+  true
 }
 
-fn close() { @is_open = false }
+fn agrees_to_leave() -> Bool {
+  await dialog.confirm(
+    leaving_question,
+    detail: "Your changes to this term will be lost.",
+    accept: "Leave",
+    decline: "Keep drawing",
+    is_destructive: true,
+  )
+}

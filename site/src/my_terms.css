@@ -3,4 +3,5 @@
 h3 { flex: 1 0 10rem; margin: 0; font-size: 1.25rem }
 
 ul { display: grid; grid-template-columns: repeat(auto-fill, minmax(min(13rem, 100%), 1fr)); gap: 0.75rem; padding: 0; list-style: none }
-li { display: grid; grid-template: 1fr / 100%; gap: 0.375rem; --gap: 0.375rem }
+textarea { max-height: 6rem; word-break: break-all }
+li { display: grid; grid-template-columns: 100%; align-content: start; gap: 0.375rem; --gap: 0.375rem }

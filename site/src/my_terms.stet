@@ -1,21 +1,35 @@
 // The part of Terms that lists the terms that have been drawn, and starts a new one.
+import browser
 import icons { Icon }
 import storage
 import widgets/dialog
+import ./copier { Copier }
 import ./draft { Draft }
 import ./editing
+import ./link
 import ./play
 import ./shelf { Kept }
 import ./timetable { TermTile }
 
+data Shared { kept: Kept, address: Text, is_copied: Bool }
+
 pub view MyTerms(just_saved: Text?, on.close) {
   var all = shelf.list()
   var has_failed_to_delete = false
+  var shared: Shared? = none
   live other_tabs = storage.watch(shelf.key_prefix, on.outside_change: @all = shelf.list())
 
   fn draw(start: Draft, replacing: Kept? = none) {
     editing.open(start, replacing)
     on.close()
+  }
+
+  action copy_link(kept: Kept) {
+    restart if running
+
+    address = "{window.location.href.cut('#').0}#{link.fragment_for(kept.term)}"
+    @shared = Shared { kept, address, is_copied: await Copier.write(address) is :copied }
+    Window.scroll_into_view("shared")
   }
 
   action delete(kept: Kept) {
@@ -67,12 +81,29 @@ pub view MyTerms(just_saved: Text?, on.close) {
             >
               "Edit"
             </button>
+            <button class="small" aria-label="Copy link to {title}" on.click={copy_link(kept)}>
+              "Copy link"
+            </button>
             <button class="small ghost" aria-label="Delete {title}" on.click={delete(kept)}>
               "Delete"
             </button>
           </div>
+          if @shared is some(shared) and shared.kept == kept { <LinkNote shared={shared}/> }
         </li>
       }
     </ul>
   </section>
+}
+
+view LinkNote(shared: Shared) {
+  <div id="shared" role="status">
+    if shared.is_copied {
+      "The link is copied."
+    } else {
+      <label>
+        "It couldn't be copied, so here it is:"
+        <textarea readonly autofocus value={shared.address} on.mount={element.select()}></textarea>
+      </label>
+    }
+  </div>
 }
