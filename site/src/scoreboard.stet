@@ -45,7 +45,12 @@ view Tally(position: Game) {
     </div>
     <span class="count">"Longest run: " <b>{wording.dates(@run)}</b></span>
     <div class="pips" aria-hidden="true">
-      for number in reverse 1..=position.steps { <i class="step">"{number}"</i> }
+      // With ten steps or more, a pip is too narrow for its number.
+      for number in reverse 1..=position.steps {
+        <i class="step">
+          if position.steps < 10 { "{number}" }
+        </i>
+      }
     </div>
     <span class="count">"The class has " <b>{wording.steps(position.steps)}</b></span>
   </div>
