@@ -26,7 +26,7 @@ pub view Help(on.close) {
     <div class="sides">
       <div>
         <h3>"The teacher wins if a date survives"</h3>
-        <p><b>"Put a date"</b> " on a stop. You only have one or two."</p>
+        <p><b>"Put a date"</b> " on a stop. Each term says how many you have."</p>
         <p>
           <b>"Fork"</b>
           " through an empty space. The new stop joins the stops beside it, on the days before and after."
@@ -34,7 +34,7 @@ pub view Help(on.close) {
       </div>
       <div>
         <h3>"The class wins if none does"</h3>
-        <p><b>"Buy a step,"</b> " which costs your turn. Only one or two are for sale."</p>
+        <p><b>"Buy a step,"</b> " which costs your turn. Each term says how many are for sale."</p>
         <p>
           <b>"Close a route,"</b>
           " as long as some way through the term is left. A date that no way passes is no longer possible."
@@ -43,6 +43,10 @@ pub view Help(on.close) {
     </div>
     <p>
       "In each round the teacher and then the class make one move, or pass. After the last, the class argues."
+    </p>
+    <p>
+      <b>"Draw your own term"</b>
+      " from Terms, with “Draw a term”, or with “Copy this term” to start from the one on the board. The editor says how many steps the class needs. Save it to play it, or to copy a link for your class. A drawn term earns no stars."
     </p>
     <shortcuts.Sheet class="wide-only" commands={keys.commands}/>
   </dialog.Dialog>

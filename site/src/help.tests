@@ -28,3 +28,13 @@ test "the keys that the help lists do what it says" {
   for key in ["right", "right", "left"] { tab.press(key) }
   expect cards(tab, "accused") == ["Physics"]
 }
+
+test "the help names the buttons that start a drawing" {
+  button = each("Draw a term", "Copy this term")
+  tab = open_tab("/")
+  tab.click("How to play")
+  expect tab.has_text(css(".help"), "“{button}”")
+  tab.press("escape")
+  tab.click("Terms")
+  expect tab.is_visible(button)
+}
