@@ -113,6 +113,9 @@ pub fn is_savable(term: Term) -> Bool {
 // Reads a drawn term from its JSON, in storage or in a link.
 pub fn read_term(text: Str) -> Term? {
   claim if result is some(term) { keeps_the_rules(term) }
+  claim every term: Term {
+    if json.spells(text, term) and is_savable(term) { result == term }
+  }
 
   term = try json.try_decode<Term>(text)
   if is_savable(term) { term } else { none }

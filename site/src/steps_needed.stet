@@ -23,5 +23,29 @@ pub fn fewest(term: Term) -> u8 {
     if Solver().winner(Term { ..term, steps }.start(:teacher)) == :class { return steps }
   }
 
+  prove every favored: Side {
+    if Term { ..term, steps: max_days }.start(favored) returns game {
+      rightful_winner(game) == :class
+    }
+  } by {
+    if Term { ..term, steps: max_days }.start(favored) returns game { wins_with_a_step_a_day(game) }
+  }
+
   max_days
+}
+
+// No run is longer than the longest term, and no move takes a step away.
+proof fn wins_with_a_step_a_day(game: Game) {
+  require game.steps >= max_days
+  claim rightful_winner(game) == :class
+  decreases game.turns_left
+
+  if game.is_over() { return }
+  prove every move: Move {
+    if game.try_after(move) is some(next) { rightful_winner(next) == :class }
+  } by {
+    if game.try_after(move) is some(next) { wins_with_a_step_a_day(next) }
+  }
+
+  prove game.try_after(:pass) is not none
 }
