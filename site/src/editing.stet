@@ -30,7 +30,7 @@ task ask_before_reloading {
   await router.ask_before_leaving(leaving_question)
 }
 
-pub fn open(start: Draft, replacing: Kept?) {
+pub fn open(start: Draft, replacing: Kept? = none) {
   @is_open = true
   @current = start
   @as_opened = start

@@ -1,6 +1,5 @@
-// The part of Terms that lists the terms that have been drawn, and starts a new one.
+// The part of Terms that lists the terms that have been drawn.
 import browser
-import icons { Icon }
 import storage
 import widgets/dialog
 import ./copier { Copier }
@@ -19,8 +18,8 @@ pub view MyTerms(just_saved: Text?, on.close) {
   var shared: Shared? = none
   live other_tabs = storage.watch(shelf.key_prefix, on.outside_change: @all = shelf.list())
 
-  fn draw(start: Draft, replacing: Kept? = none) {
-    editing.open(start, replacing)
+  fn redraw(kept: Kept) {
+    editing.open(Draft.copy_of(kept.term), replacing: kept)
     on.close()
   }
 
@@ -48,14 +47,9 @@ pub view MyTerms(just_saved: Text?, on.close) {
   }
 
   <section class="my-terms" aria-label="My terms" tabindex="-1">
-    <div class="row">
-      <h3>"My terms"</h3>
-      <button on.click={draw(Draft.blank())}><Icon name={icons.pencil}/>"Draw a term"</button>
-      <button on.click={draw(Draft.copy_of(play.setup.term))}>
-        <Icon name={icons.copy_plus}/>"Copy this term"
-      </button>
-    </div>
+    <h3>"My terms"</h3>
     <p>
+      if @all.is_empty() { "You haven't saved any yet. " }
       "In a term that you draw, the class has just the steps that you give it, and there are no stars."
     </p>
     if @has_failed_to_delete {
@@ -74,13 +68,7 @@ pub view MyTerms(just_saved: Text?, on.close) {
             }
           />
           <div class="row">
-            <button
-              class="small"
-              aria-label="Edit {title}"
-              on.click={draw(Draft.copy_of(kept.term), replacing: kept)}
-            >
-              "Edit"
-            </button>
+            <button class="small" aria-label="Edit {title}" on.click={redraw(kept)}>"Edit"</button>
             <button class="small" aria-label="Copy link to {title}" on.click={copy_link(kept)}>
               "Copy link"
             </button>

@@ -15,4 +15,4 @@ h2 { margin: 0; font-size: 1.5rem }
 .record { display: flex; align-items: center; justify-content: space-between }
 .stars { display: flex; color: var(--muted-foreground) }
 .stars .earned { color: #b9860b; fill: var(--gold) }
-.quiz { width: 100% }
+.new-terms button { flex: auto }

@@ -1,6 +1,8 @@
 // The dialog in which to choose a term.
 import icons { Icon }
 import widgets/dialog
+import ./draft { Draft }
+import ./editing
 import ./game { Side }
 import ./layout { Layout }
 import ./my_terms { MyTerms }
@@ -10,6 +12,11 @@ import ./terms { Term }
 import ./wording
 
 pub view Timetable(just_saved: Text?, on.close) {
+  fn draw(start: Draft) {
+    editing.open(start)
+    on.close()
+  }
+
   <dialog.Dialog class="timetable" aria-label="Choose a term" on.close={on.close()}>
     <header>
       <h2>"Choose a term"</h2>
@@ -31,16 +38,21 @@ pub view Timetable(just_saved: Text?, on.close) {
         />
       }
     </div>
-    <button
-      class="quiz"
-      on.click={
-        play.start_pop_quiz()
-        on.close()
-      }
-    >
-      <Icon name={icons.dices}/>
-      "Pop quiz: make up a new calendar"
-    </button>
+    <div class="row new-terms">
+      <button
+        on.click={
+          play.start_pop_quiz()
+          on.close()
+        }
+      >
+        <Icon name={icons.dices}/>
+        "Pop quiz: make up a new calendar"
+      </button>
+      <button on.click={draw(Draft.blank())}><Icon name={icons.pencil}/>"Draw a term"</button>
+      <button on.click={draw(Draft.copy_of(play.setup.term))}>
+        <Icon name={icons.copy_plus}/>"Copy this term"
+      </button>
+    </div>
     <MyTerms just_saved={just_saved} on.close={on.close()}/>
   </dialog.Dialog>
 }
