@@ -74,6 +74,18 @@ test "a win on a linked term earns no star in either browser" {
   }
 }
 
+// Links in this form have been handed out, so it has to go on opening.
+const the_classic = "/#term=eyJ0aXRsZSI6IlRoZSBDbGFzc2ljIiwibW9yYWwiOiIiLCJza2V0Y2giOiIiLCJkcmF3aW5nIjp7ImRheXMiOjUsInNwb3RzIjoiQURJQUFBQXlBQUFBTWdBQUFESUFBQUF3QUFBQUFBQUFBQUFBQUFBQUFBQUFBQUFBQUFBQUFBPT0ifSwicm91bmRzIjowLCJkYXRlcyI6MSwic3RlcHMiOjQsInN0ZXBzX2Zvcl9zYWxlIjoxfQ"
+
+test "a link with no rounds starts its argument from the top, even over a finished game" {
+  for _ in 0..2 {
+    tab = open_tab(the_classic)
+    expect tab.is_visible("The class makes its case") and tab.is_visible("The Classic")
+    tab.click("Skip to the verdict")
+    expect cards(tab, "surprise") == ["Math"]
+  }
+}
+
 test "a link keeps the visitor's side and opponent" {
   address = send_the_week_without_zoo()
   tab = open_tab("/", browser: "pupil")
