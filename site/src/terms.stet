@@ -79,7 +79,11 @@ pub const all: List<Term> = [
 
 pub fn Term.is_drawn(self) -> Bool { @drawing is not none }
 
-pub fn Term.calendar(self) -> Calendar { @drawing?.calendar() else sketch.draw(@sketch) }
+pub fn Term.calendar(self) -> Calendar {
+  claim if @drawing is none { result == sketch.draw(@sketch) }
+
+  @drawing?.calendar() else sketch.draw(@sketch)
+}
 
 // Sets the term up so that `favored` can win it, unless it's drawn, which favors nobody.
 pub fn Term.start(self, favored: Side) -> Game {
