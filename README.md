@@ -15,6 +15,7 @@ Play the teacher or the class against the page, play both sides with a friend, o
 - **As the class,** click a route's scissors to close it, or buy a step.
 - The number on a date is the step at which it falls. Gold dates outlast the class's steps.
 - Point at a move, or tab to it, to preview it. Hint finds a winning move, and Rehearse plays the argument as things stand.
+- **To let someone else take over,** choose another side or opponent, and then "Carry on from here".
 - Leave whenever you like. The game is there when you come back.
 - The argument can be paused and stepped through. Point at a reason in the notebook to trace it on the board.
 - **To draw a term,** open Terms. In the editor, choose Stops, Dates or Routes, and click the board. Once it's saved, "Copy link" gives a link to hand out.
@@ -36,6 +37,8 @@ From the owner, these must always hold too:
 8. A term that's saved or sent comes back exactly as drawn, and no link or saved data opens one that breaks the rules for drawing.
 9. The steps that the editor says the class needs are enough against any teacher, and one fewer, if allowed, isn't.
 10. No term that's drawn, or comes from a link, changes a star.
+11. Carrying on changes who plays, and nothing about the position.
+12. A game that has changed hands never earns a star.
 
 ### Play
 
@@ -44,11 +47,12 @@ From the owner, these must always hold too:
 - A date that no way passes isn't possible, even if it can be reached, so it neither survives nor shields another. The argument lists such dates before its first step. A fork can bring one back.
 - A fork is one new stop, with no date. It joins the stops in its own lane and the lanes beside it, on the days before and after.
 - In each round the teacher and then the class make one move, or pass. Dates and steps for sale are limited, and a step costs a turn. The teacher wins if a date survives after the last round.
-- In the six terms and in pop quizzes, the class starts with one more step when you play it against the page, so that either side can be won.
+- In the six terms and in pop quizzes, the class starts with one more step when you begin a game as the class against the page, so that either side can be won.
 - A double click makes one move at most. Two separate clicks on Pass pass twice. Take back isn't a move, so each click on it counts.
 - When a hint arrives, the page scrolls to show the whole of its ring. In a window under about 300 pixels high or 280 wide, the desk scrolls with the page, to leave room.
 - The desk says "Rehearsal" throughout one.
-- A win against the page in one of the six terms earns one to three stars, even with hints and take-backs. The browser keeps the stars.
+- The desk suggests only kinds of move that can be made, in its advice and when it refuses a date. It says so when only Pass is left.
+- A win against the page in one of the six terms earns one to three stars, even with hints and take-backs, unless the game has changed hands. The browser keeps the stars.
 
 ### Keeping a game
 
@@ -58,6 +62,15 @@ From the owner, these must always hold too:
 - A saved game is dropped if it can't be read, if the rules refuse one of its moves, or if its term isn't one of the six, just as it is today, a pop quiz, or one that the editor could save. The page then starts afresh with your latest choices, and keeps the stars.
 - If the browser won't save the game, play goes on, and the notebook says so.
 - Choosing another side or opponent, any term or a pop quiz starts a new game. Once a person has moved, and until the game is over, it first asks "Start a new game?". "Keep playing" or Escape leaves everything as it was, and the page doesn't move while it waits for the answer. A move that's been taken back doesn't count.
+
+### Changing hands
+
+- When it's another side or opponent that was chosen, the question has a third answer, "Carry on from here". Terms, pop quizzes and links have just the two.
+- Carrying on makes that choice, and only the players change. The moves and the position stand, so the class neither gains nor loses its extra step. Any hint, preview or rehearsal ends, and if it's now the page's turn, the page moves.
+- Take back then goes to just before the last move of a side that you now play, whoever made it. It doesn't change the players back.
+- The game earns no star, whatever is taken back, and even if it's handed back or reloaded. In the six terms the notebook says so, during play and during the argument.
+- A choice still asks while a move that a person made stands, whoever plays that side now, and so in Watch too. The page's own moves don't count. If no person's move stands, the choice starts a new game at once.
+- Any new game is an ordinary one, which can earn stars. "Play again" starts one with the latest side and opponent.
 
 ### Drawing a term
 
@@ -70,7 +83,7 @@ From the owner, these must always hold too:
 - Undo takes back each change to the calendar, and leaves the title and the figures alone. A double click on the board makes one change.
 - The editor says the fewest starting steps, from 1, with which the class can force a win. Until that's known for the term as it stands, it gives no number. If the browser can't work it out in the background, the editor says so.
 - Saving needs a title and a way through, and says which is missing. It keeps the stops that no way passes, and goes back to Terms. If the browser won't save, the editor says so and stays open.
-- Leaving with unsaved changes asks first, whether by Close, a link, a reload or closing the tab. A change that's been undone doesn't count.
+- Leaving with unsaved changes asks first, whether by Close, a link, a reload or closing the tab. A change that's been undone doesn't count. "Leave" drops the drawing, even if the link is then declined.
 
 ### My terms, and links
 
