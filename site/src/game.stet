@@ -15,6 +15,16 @@ pub type Side = teacher | class
 pub type Move = add_date(Spot) | add_fork(Spot) | close(Route) | buy_step | pass
 Move is Json
 
+pub type Kind = date | fork | closure | step | pass
+
+pub table kind_of(move: Move) -> Kind {
+  :add_date(_) => :date
+  :add_fork(_) => :fork
+  :close(_)    => :closure
+  :buy_step    => :step
+  :pass        => :pass
+}
+
 pub fn Side.rival(self) -> Side {
   claim result != self
 
@@ -212,6 +222,13 @@ pub fn Game.tries(self) -> List<Move> {
 
   spots = @calendar.spots().filter(spot => @calendar.cell(spot) != :date)
   spots.map(spot => teachers_move_at(@calendar, spot)) + [Move.pass]
+}
+
+// Says whether the side to move has any move of this kind.
+pub fn Game.allows(self, kind: Kind) -> Bool {
+  claim result == any move: Move { kind_of(move) == kind and is_allowed(self, move) }
+
+  @tries().any(move => kind_of(move) == kind and @refusal(move) is none)
 }
 
 fn teachers_move_at(calendar: Calendar, spot: Spot) -> Move {

@@ -67,6 +67,19 @@ pub fn save_as(tab: BrowserTab, title: Str) {
   tab.click("Save")
 }
 
+// Opens five classroom days in Both. Each has a date, and the class has 4 steps and 1 for sale.
+pub fn open_straight_week() -> BrowserTab {
+  tab = open_editor("Draw a term")
+  put_dates(tab, "Math History Biology Poetry Physics")
+  tab.type("Dates to add", "0")
+  tab.type("Steps", "4")
+  expect settings(tab) == "2 0 4 1"
+  save_as(tab, "Straight")
+  play_mine(tab, "Straight")
+  tab.click("Both")
+  tab
+}
+
 // These two need Terms to be open.
 pub fn my_titles(tab: BrowserTab) -> List<Text> { tab.texts(css(".my-terms .term b")) }
 

@@ -63,15 +63,27 @@ pub fn round(game: Game, rounds: Int) -> Text {
   "Round {rounds - (game.turns_left - 1) / 2} of {rounds}"
 }
 
+// Suggests just the kinds of move that can be made.
 pub fn advice(game: Game) -> Str {
   match game.mover() {
-    :teacher if game.dates_left == 0 =>
-      "Your dates are used up, but you can fork through an empty space."
-    :teacher =>
-      "Put a date on a stop (+), or fork through an empty space. You need one gold date at the end."
-    :class if game.steps_for_sale == 0 => "No steps are left to buy, but you can close a route."
-    :class => "Close a route with the scissors, or buy a step. Leave no gold date at the end."
+    :teacher => teachers_advice(game.allows(:date), game.allows(:fork), game.dates_left > 0)
+    :class => classes_advice(game.allows(:closure), game.allows(:step))
   }
+}
+
+table teachers_advice(can_date: Bool, can_fork: Bool, has_dates: Bool) -> Str {
+  true  | true  | _     => "Put a date on a stop (+), or fork through an empty space. You need one gold date at the end."
+  true  | false | _     => "Put a date on a stop (+). You need one gold date at the end."
+  false | true  | true  => "There's nowhere for a date, but you can fork through an empty space."
+  false | true  | false => "Your dates are used up, but you can fork through an empty space."
+  false | false | _     => "The teacher can only pass."
+}
+
+table classes_advice(can_close: Bool, can_buy: Bool) -> Str {
+  true  | true  => "Close a route with the scissors, or buy a step. Leave no gold date at the end."
+  true  | false => "No steps are left to buy, but you can close a route."
+  false | true  => "You can buy a step. Leave no gold date at the end."
+  false | false => "The class can only pass."
 }
 
 // This is the opponent's own view of a position.
@@ -96,20 +108,23 @@ fn need_name(need: Need) -> Text {
 
 // Says what would come of a move, or why it can't be made.
 pub fn consequence(game: Game, move: Move) -> Text {
-  next = game.after(move) catch refusal { return why_not(refusal) }
+  next = game.after(move) catch refusal { return why_not(game, refusal) }
   (was, now) = (runs.longest(game.calendar), runs.longest(next.calendar))
   change = if was == now { "stay at" } else { "go from {was} to" }
   "The longest run would {change} {dates(now)}. {outlook(next)}"
 }
 
-table why_not(refusal: Refusal) -> Str {
-  :game_over         => "The game is over."
-  :not_your_turn     => "That's one of the other side's moves."
-  :no_dates_left     => "You have no dates left, but you can still add a fork."
-  :no_steps_for_sale => "There are no more steps for sale."
-  :not_a_free_stop   => "A date needs a stop that doesn't have one."
-  :already_a_stop    => "There's already a stop there."
-  :out_of_reach      => "No open way through the term would pass there."
-  :unused_route      => "Nobody can take that route as it is."
-  :last_way          => "Every way through the term needs that route, so it has to stay open."
+fn why_not(game: Game, refusal: Refusal) -> Str {
+  match refusal {
+    :game_over => "The game is over."
+    :not_your_turn => "That's one of the other side's moves."
+    :no_dates_left if game.allows(:fork) => "You have no dates left, but you can still add a fork."
+    :no_dates_left => "You have no dates left, and can only pass."
+    :no_steps_for_sale => "There are no more steps for sale."
+    :not_a_free_stop => "A date needs a stop that doesn't have one."
+    :already_a_stop => "There's already a stop there."
+    :out_of_reach => "No open way through the term would pass there."
+    :unused_route => "Nobody can take that route as it is."
+    :last_way => "Every way through the term needs that route, so it has to stay open."
+  }
 }
