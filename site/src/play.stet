@@ -161,13 +161,13 @@ pub fn take_back() {
 }
 
 fn add(move: Move) {
-  put_on_board(Sitting { setup: @setup, moves: @on_board.moves + [move] })
+  put_on_board(@on_board.after(move))
   if @current.is_over() { finish() }
 }
 
 fn finish() {
   playback.open(@current)
-  if win_in(@setup, @current) is some(win) { @saved.change(it => it.add(win)) }
+  if win_in(@on_board, @current) is some(win) { @saved.change(it => it.add(win)) }
 }
 
 fn put_on_board(take changed: Sitting) {

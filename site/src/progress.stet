@@ -27,8 +27,10 @@ pub fn Progress.add(edit self, win: Win) {
 }
 
 // Gives the win that a game has earned, if any.
-pub fn win_in(setup: Setup, game: Game) -> Win? {
-  claim (result is not none) == (setup.seat.has_won(game) and terms.all.has(setup.term))
+pub fn win_in(sitting: Sitting, game: Game) -> Win? {
+  spec setup = sitting.setup
+  claim (result is not none)
+    == (setup.seat.has_won(game) and terms.all.has(setup.term) and sitting.handover is none)
   claim if result is some(win) {
     win == Win { term: setup.term.title, side: game.leader(), skill: setup.skill }
   }
@@ -36,8 +38,15 @@ pub fn win_in(setup: Setup, game: Game) -> Win? {
   // A drawn term earns nothing, even with the title and the calendar of one of the six.
   claim if setup.term.drawing is not none { result is none }
 
-  if not setup.seat.has_won(game) or not terms.all.has(setup.term) { return none }
-  Win { term: setup.term.title, side: game.leader(), skill: setup.skill }
+  // Nor does a game that has changed hands, whoever wins it.
+  claim if sitting.has_changed_hands() { result is none }
+
+  Setup { term, seat, skill } = sitting.setup
+  if not seat.has_won(game) or not terms.all.has(term) or sitting.has_changed_hands() {
+    return none
+  }
+
+  Win { term: term.title, side: game.leader(), skill }
 }
 
 // Counts the stars for the hardest opponent that's been beaten.

@@ -1,5 +1,6 @@
 import random
 import ./helpers { at }
+import ./progress { win_in }
 import ./search { options }
 import ./terms
 
@@ -52,5 +53,54 @@ test "a game isn't lawful with a date too many, a turn too many, or a term that'
   first = terms.all[0]
   for term in [Term { ..first, dates: 2 }, Term { ..first, sketch: "cTTtt" }] {
     expect not Sitting { ..blank, setup: Setup { ..blank.setup, term } }.is_lawful()
+  }
+}
+
+test "the class neither gains nor loses its extra step when the game changes hands" {
+  (began_as, steps) = each((Seat.teacher, 2), (Seat.class, 3), (Seat.both, 2))
+  once = passes(began_as, 2).carried_on(Seat.all[each(0..4)], :sleepy)
+  twice = once.carried_on(Seat.all[each(0..4)], :sharp)
+  for sitting in [once, twice, twice.taken_back() else twice] {
+    expect sitting.transcript().position().steps == steps
+  }
+}
+
+test "a game that has changed hands isn't lawful if it says who made a move that it doesn't have" {
+  sitting = passes(:teacher, 2).carried_on(:both, :sharp)
+  expect sitting.is_lawful() and not Sitting { ..sitting, moves: [:pass] }.is_lawful()
+}
+
+// The model keeps each position that's been left, and whether it was a person who left it.
+test "through any moves, changes of hands and take-backs, a game agrees with a plain model" (
+  seed: u32,
+  began_as: Seat,
+) {
+  var rng = random.new(seed), seat = began_as, has_changed = false
+  term = terms.all[rng.below(6)]
+  var sitting = Sitting { setup: Setup { term, seat, skill: :sharp }, moves: [] }
+  var game = term.start(if seat == :class { :class } else { :teacher })
+  var left = List<(Game, Bool)>()
+  for _ in 0..20 {
+    if rng.chance(0.15) {
+      (seat, has_changed) = (Seat.all[rng.below(4)], true)
+      sitting = sitting.carried_on(seat, :sharp)
+    } else if game.is_over() or rng.chance(0.25) {
+      last = left.find_last_where(((position, _)) => holds(seat, position.mover()))
+      expect (sitting.taken_back() is none) == (last is none)
+      index = last else continue
+      game = left[index].0
+      left.truncate(index)
+      sitting = sitting.taken_back() else panic("there's a move to take back")
+    } else {
+      allowed = options(game)
+      option = allowed[rng.below(allowed.size)]
+      left.push((game, holds(seat, game.mover())))
+      (game, sitting) = (option.game, sitting.after(option.move))
+    }
+
+    expect sitting.transcript().position() == game and sitting.setup.seat == seat
+    expect sitting.is_lawful()
+    expect sitting.is_at_stake() == (not game.is_over() and left.any(((_, by_person)) => by_person))
+    expect (win_in(sitting, game) is not none) == (seat.has_won(game) and not has_changed)
   }
 }
