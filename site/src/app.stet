@@ -2,7 +2,7 @@ import icons { Icon }
 import site
 import widgets/dialog
 import widgets/shortcuts
-import ./choices { Choices }
+import ./choices { Choices, HandoverQuestion }
 import ./blackboard { Blackboard }
 import ./scoreboard { Scoreboard }
 import ./timetable { Timetable }
@@ -14,6 +14,7 @@ import ./help { Help }
 import ./keys
 import ./link_opener { LinkOpener }
 import ./notebook { Notebook }
+import ./play
 import ./tips { Tips }
 
 const config = site.Config { base: "./", wasm: ["site/src/heavy"] }
@@ -83,6 +84,7 @@ view Page() {
       <Timetable just_saved={@just_saved} on.close={close_dialogs()}/>
     }
     if @shows_help { <Help on.close={@shows_help = false}/> }
+    if play.is_offering_handover { <HandoverQuestion/> }
     <dialog.ConfirmDialog/>
     <Tips/>
   </div>

@@ -1,5 +1,8 @@
 import test_tabs { BrowserTab, css, open_tab, role, wait }
-import ./page_helpers { at_rest, caption, choose_term, click_each, moves, open_for_two }
+import ./page_helpers {
+  at_rest, caption, choose_term, cards, click_each, has_route, moves, open_for_two,
+  open_straight_week,
+}
 
 with test_tabs
 
@@ -109,7 +112,7 @@ test "the page asks during a rehearsal and after a reload, and from the class's 
 test "the page holds back its reply while it's asking" {
   tab = play_a_round()
   tab.click("Pass")
-  choose(tab, :side)
+  choose(tab, each(Choice.side, :other_term))
   wait(1m)
   tab.click("Keep playing")
   expect moves(tab).size == 3
@@ -140,4 +143,189 @@ test "a double click on a term doesn't answer the question, and one on the answe
   wait(1s)
   tab.double_click("Keep playing")
   expect moves(tab).size == 1
+}
+
+fn carry_on_as(tab: BrowserTab, seat: Str) { click_each(tab, [seat, "Carry on from here"]) }
+
+fn players(tab: BrowserTab) -> List<Text> { tab.texts(css(".nameplate small")) }
+
+fn answers(tab: BrowserTab) -> List<Text> { tab.texts(css("dialog button")) }
+
+test "only another side or opponent offers to carry on" {
+  (tab, choice) = (play_a_round(), Choice.all[each(0..Choice.all.size)])
+  choose(tab, choice)
+  if choice is :side | :opponent {
+    expect answers(tab) == ["Keep playing", "Carry on from here", "Start again"]
+  } else {
+    expect answers(tab) == ["Keep playing", "Start again"]
+  }
+}
+
+test "a pupil takes the class from the page, which then makes no reply" {
+  tab = open_tab("/")
+  tab.click("Put a date on Math (Mon 1)")
+  wait(2s)
+  carry_on_as(tab, "Both")
+  expect tab.texts(css(".round, .count"))
+    == ["Round 2 of 2", "Longest run: 4 dates", "The class has 3 steps"]
+  expect moves(tab) == ["The teacher put a date on Math (Mon 1).", "The class bought a step."]
+  expect cards(tab, "safe") == ["Math"] and players(tab) == ["You", "You"]
+  tab.click("Pass")
+  wait(1m)
+  expect moves(tab).size == 3
+  click_each(tab, ["Pass", "Skip to the verdict"])
+  expect cards(tab, "surprise") == ["Math"]
+}
+
+test "the page takes the class from a friend, and Take back leaves it playing" {
+  opening = at_rest(open_tab("/", browser: "another"))
+  tab = open_for_two()
+  tab.click("Put a date on Poetry (Thu 4)")
+  carry_on_as(tab, "Teacher")
+  wait(2s)
+  expect has_route(tab, "Math to Zoo", "closed")
+  tab.click("Take back")
+  expect at_rest(tab) == opening and players(tab) == ["You", "Sharp computer"]
+}
+
+test "carrying on ends a rehearsal, and the page finishes a game that's handed to it" {
+  tab = open_for_two()
+  click_each(tab, ["Put a date on Math (Mon 1)", "Buy a step", "Rehearse"])
+  carry_on_as(tab, "Watch")
+  expect caption(tab) == ["The teacher is thinking…"]
+  wait(4s)
+  tab.click("Skip to the verdict")
+  expect tab.texts(css(".result")) == ["The teacher wins"]
+}
+
+test "carrying on ends a hint or a preview" {
+  tab = play_a_round()
+  match each(0, 1, 2) {
+    0 => tab.fire_event("Pass", "pointerenter")
+    1 => tab.click("Hint")
+    else => {
+      tab.click("Hint")
+      wait(1s)
+    }
+  }
+
+  tab.type("Opponent", "sleepy")
+  expect caption(tab)[0] != "Your move, Teacher"
+  tab.press_in("Carry on from here", "enter")
+  wait(1s)
+  expect caption(tab)[0] == "Your move, Teacher" and tab.value("Opponent") == "sleepy"
+}
+
+test "a drawn term can be taken over, and won" {
+  tab = open_straight_week()
+  tab.click("Pass")
+  carry_on_as(tab, "Class")
+  tab.click("Buy a step")
+  wait(2s)
+  click_each(tab, ["Pass", "Skip to the verdict"])
+  expect tab.texts(css(".count, .result"))[1..] == ["The class has 5 steps", "You win"]
+}
+
+test "the class keeps the steps that it began with, until Play again" {
+  (began_as, seat, steps, steps_again) = each(("Class", "Both", 3, 2), ("Both", "Class", 2, 3))
+  tab = open_tab("/")
+  tab.click(began_as)
+  wait(2s)
+  tab.click("Pass")
+  carry_on_as(tab, seat)
+  tab.reload()
+  expect tab.count(css(".pips .step")) == steps and tab.attribute(seat, "aria-pressed") == "true"
+  for _ in 0..2 {
+    tab.click("Pass")
+    wait(2s)
+  }
+
+  tab.click("Play again")
+  expect tab.count(css(".pips .step")) == steps_again
+}
+
+test "Take back undoes a move that the page made, on a side that a person now plays" {
+  tab = play_a_round()
+  carry_on_as(tab, "Class")
+  wait(2s)
+  expect moves(tab).size == 3
+  tab.click("Take back")
+  expect moves(tab) == ["The teacher put a date on Poetry (Thu 4)."]
+  expect caption(tab)[0] == "Your move, Class" and tab.is_disabled("Take back")
+}
+
+test "a person's move is still asked about once the page has taken their side" {
+  tab = open_tab("/")
+  tab.click("Pass")
+  carry_on_as(tab, each("Class", "Watch"))
+  if each(true, false) { tab.reload() }
+  choose(tab, Choice.all[each(0..Choice.all.size)])
+  expect is_asking(tab)
+}
+
+test "nothing is asked about the page's own move, once a person has taken its side" {
+  tab = open_tab("/")
+  tab.click("Class")
+  wait(2s)
+  tab.click("Pass")
+  carry_on_as(tab, "Both")
+  tab.click("Take back")
+  expect moves(tab).size == 1
+  tab.click("Teacher")
+  expect not is_asking(tab) and moves(tab).is_empty()
+}
+
+test "on a phone all three answers show whole, and the keyboard reaches each" {
+  set_time_limit(120s)
+  (tab, width) = (open_tab("/"), each(390, 320))
+  tab.resize(width, 700)
+  click_each(tab, ["Pass", "Both"])
+  wait(1s)
+  frame = tab.bounding_box(css("dialog"))
+  expect 0.0 <= frame.x <= F64(width) - frame.width and 0.0 <= frame.y <= 700.0 - frame.height
+  expect not tab.overflows_horizontally(css("dialog, dialog button"))
+  for answer in ["Keep playing", "Carry on from here", "Start again"] {
+    box = tab.bounding_box(answer)
+    expect frame.x <= box.x <= frame.x + frame.width - box.width
+    expect frame.y <= box.y <= frame.y + frame.height - box.height
+    expect tab.is_focused(answer)
+    tab.press("tab")
+  }
+
+  tab.press("escape")
+  expect players(tab) == ["You", "Sharp computer"] and moves(tab) == ["The teacher passed."]
+  choose_term(tab, "Permission Slips")
+  expect answers(tab) == ["Keep playing", "Start again"]
+  click_each(tab, ["Keep playing", "Both", "Start again"])
+  expect at_rest(tab) == at_rest(open_phone_for_two(width)) and moves(tab).is_empty()
+}
+
+fn open_phone_for_two(width: Int) -> BrowserTab {
+  tab = open_tab("/", browser: "another")
+  tab.resize(width, 700)
+  tab.click("Both")
+  tab
+}
+
+test "while three answers are on offer, no key changes the game, and Back declines" {
+  tab = play_a_round()
+  before = at_rest(tab)
+  tab.visit("/#elsewhere")
+  tab.click("Both")
+  for key in ["u", "h"] { tab.press(key) }
+
+  expect is_asking(tab)
+  tab.back()
+  expect not is_asking(tab) and at_rest(tab) == before
+}
+
+test "a double click on a side doesn't answer the question, and one on Carry on makes no move" {
+  set_time_limit(120s)
+  tab = open_tab("/")
+  tab.click("Pass")
+  tab.double_click("Both")
+  expect is_asking(tab)
+  wait(1s)
+  tab.double_click("Carry on from here")
+  expect moves(tab).size == 1 and players(tab) == ["You", "You"]
 }

@@ -115,6 +115,16 @@ test "a link asks as any choice does, and once it's answered a reload neither as
   expect cards(tab, "cut_off") == ["Museum"]
 }
 
+test "a link that arrives while carrying on is offered asks instead, with its two answers" {
+  address = send_the_week_without_zoo()
+  tab = play_a_round()
+  tab.click("Both")
+  paste_link(tab, address)
+  expect tab.texts(css("dialog button")) == ["Keep playing", "Start again"]
+  tab.click("Start again")
+  expect tab.texts(css(".nameplate small")) == ["You", "Sharp computer"] and not is_asking(tab)
+}
+
 test "a link that's cut off or breaks the rules says so, asks nothing and changes nothing" {
   set_time_limit(120s)
   address = send_the_week_without_zoo()

@@ -5,14 +5,17 @@ import widgets/dialog
 import ./editing
 import ./game { Move }
 import ./heavy
+import ./opponent { Skill }
 import ./playback
 import ./progress { Progress, win_in }
-import ./seat { holds }
+import ./seat { Seat, holds }
 import ./sitting { Setup, Sitting }
 import ./terms { Term }
 
 // The page waits this long before it moves, so that the last move can be taken in.
 const pause_to_think = 1200ms
+
+pub const new_game_question = "Start a new game?"
 
 pub type Hint = thinking | play(Move) | hopeless
 
@@ -34,6 +37,10 @@ pub live current = @played.position()
 pub var considered: Move? = none
 pub var hint: Hint? = none
 pub var is_making_quiz = false
+
+// This has the side and opponent that were chosen, while the page asks what to do with the game.
+var proposed: Setup? = none
+pub live is_offering_handover = @proposed is not none
 
 live is_under_way = not @current.is_over() and playback.current is none and not @is_making_quiz
 pub live is_persons_turn = @is_under_way and holds(@setup.seat, @current.mover())
@@ -63,7 +70,7 @@ task return_to_verdict {
 
 // The game stands still while the page asks whether to start again, or a term is being drawn.
 task take_pages_turn {
-  run while @is_pages_turn and not start.running and not editing.is_open
+  run while @is_pages_turn and not start.running and not @is_offering_handover and not editing.is_open
   restart on @on_board
 
   (so_far, skill) = (@played, @setup.skill)
@@ -98,7 +105,7 @@ pub action start(chosen: Setup, is_quiz: Bool = false) {
 
 fn agrees_to_start_again() -> Bool {
   await dialog.confirm(
-    "Start a new game?",
+    new_game_question,
     detail: "The moves in this one will be lost.",
     accept: "Start again",
     decline: "Keep playing",
@@ -106,16 +113,38 @@ fn agrees_to_start_again() -> Bool {
   )
 }
 
+// Other players can take over a game that's at stake, so this question has three answers.
+pub fn choose_players(seat: Seat, skill: Skill) {
+  chosen = Setup { ..@setup, seat, skill }
+  if @on_board.is_at_stake() { @proposed = chosen } else { start(chosen) }
+}
+
+pub fn keep_playing() { @proposed = none }
+
+pub fn start_again() {
+  if @proposed.take() is some(chosen) { clear_board(chosen) }
+}
+
+pub fn carry_on() {
+  chosen = @proposed.take() else return
+  put_on_board(@on_board.carried_on(chosen.seat, chosen.skill))
+  remember(chosen)
+}
+
 fn clear_board(chosen: Setup) {
   put_on_board(Sitting { setup: chosen, moves: [] })
+  remember(chosen)
+
+  // With no rounds, the argument starts at once.
+  if @current.is_over() { finish() }
+}
+
+fn remember(chosen: Setup) {
   @saved.change(it => {
     if terms.all.has(chosen.term) { it.term = chosen.term.title }
     it.seat = chosen.seat
     it.skill = chosen.skill
   })
-
-  // With no rounds, the argument starts at once.
-  if @current.is_over() { finish() }
 }
 
 pub fn start_term(term: Term) { start(Setup { ..@setup, term }) }
