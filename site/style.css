@@ -121,6 +121,7 @@ main { display: grid; grid-template-columns: minmax(0, 1fr) 21rem; gap: 1.125rem
 
 .notebook :is(h2, h3, p) { margin: 0; line-height: 22px }
 .notebook header { margin-bottom: 22px }
+.notebook footer p { margin-top: 22px }
 .notebook h2 { font-size: 1.25rem; white-space: pre-wrap }
 
 /* A drawn term's title may be one long word. */

@@ -1,5 +1,6 @@
 // The notebook's page during play: the story, a key to the board, and the moves so far.
 import ./play
+import ./terms
 import ./wording
 
 pub view Heading() {
@@ -13,8 +14,16 @@ pub view Heading() {
       }
     </i>
   </p>
+  <StarNote/>
   if play.is_unsaved {
     <p role="alert"><b>"This game couldn't be saved, so a reload would lose it."</b></p>
+  }
+}
+
+// Only the six terms have a star to lose.
+pub view StarNote() {
+  if play.has_changed_hands and terms.all.has(play.setup.term) {
+    <p><b>"This game has changed hands, so it earns no star."</b></p>
   }
 }
 

@@ -45,6 +45,10 @@ pub view Help(on.close) {
       "In each round the teacher and then the class make one move, or pass. After the last, the class argues."
     </p>
     <p>
+      <b>"Let someone else take over"</b>
+      " by choosing another side or opponent during a game, and then “Carry on from here”. Only the players change, but the game earns no star."
+    </p>
+    <p>
       <b>"Draw your own term"</b>
       " from Terms, with “Draw a term”, or with “Copy this term” to start from the one on the board. The editor says how many steps the class needs. Save it to play it, or to copy a link for your class. A drawn term earns no stars."
     </p>

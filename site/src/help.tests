@@ -38,3 +38,9 @@ test "the help names the buttons that start a drawing" {
   tab.click("Terms")
   expect tab.is_visible(button)
 }
+
+test "the help names the answer that hands a game over" {
+  tab = open_tab("/")
+  tab.click("How to play")
+  expect tab.has_text(css(".help"), "“Carry on from here”")
+}

@@ -1,5 +1,5 @@
 // The notebook beside the board.
-import ./diary { Diary, Heading }
+import ./diary { Diary, Heading, StarNote }
 import ./play
 import ./playback
 import ./reasons { Reasons }
@@ -17,6 +17,11 @@ pub view Notebook() {
   <section id="notebook" class="notebook" aria-label="Notebook" tabindex="0">
     // A term with no rounds has no diary to give its title.
     if play.setup.term.rounds == 0 { <header><Heading/></header> }
-    if playback.current is some(showing) { <Reasons showing={showing}/> } else { <Diary/> }
+    if playback.current is some(showing) {
+      <Reasons showing={showing}/>
+      <footer><StarNote/></footer>
+    } else {
+      <Diary/>
+    }
   </section>
 }

@@ -46,6 +46,7 @@ live is_under_way = not @current.is_over() and playback.current is none and not 
 pub live is_persons_turn = @is_under_way and holds(@setup.seat, @current.mover())
 pub live is_pages_turn = @is_under_way and not @is_persons_turn
 pub live can_take_back = @on_board.taken_back() is not none
+pub live has_changed_hands = @on_board.has_changed_hands()
 pub live has_won = @setup.seat.has_won(@current)
 
 // The argument that's acted out is always about the game on the board.

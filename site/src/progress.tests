@@ -3,6 +3,7 @@ import random
 import test_tabs { BrowserTab, css, open_blank_tab, open_tab, role, wait }
 import ./page_helpers {
   at_rest, caption, cards, choose_term, click_each, moves, numbers, open_for_two,
+  open_straight_week,
 }
 import ./game { Game }
 import ./opponent { choose }
@@ -213,4 +214,81 @@ test "a reload just before the page's last move doesn't cost the star" {
   click_each(tab, ["Take back", "Class", "Start again"])
   tab.reload()
   expect count_stars(tab) == 2
+}
+
+fn says_no_star(tab: BrowserTab) -> Bool {
+  tab.has_text(css(".notebook"), "This game has changed hands, so it earns no star.")
+}
+
+fn date_math(tab: BrowserTab) {
+  tab.click("Put a date on Math (Mon 1)")
+  wait(2s)
+}
+
+fn pass_and_win(tab: BrowserTab) {
+  tab.click("Pass")
+  wait(2s)
+  tab.click("Skip to the verdict")
+  expect tab.texts(css(".result")) == ["You win"]
+}
+
+test "a win after a change of opponent earns no star, and Play again earns the new one's" {
+  tab = open_tab("/")
+  tab.type("Opponent", "sleepy")
+  date_math(tab)
+  expect moves(tab)[1] == "The class bought a step." and not says_no_star(tab)
+  tab.type("Opponent", "ruthless")
+  tab.click("Carry on from here")
+  expect says_no_star(tab)
+  pass_and_win(tab)
+  expect says_no_star(tab) and count_stars(tab) == 0
+  tab.click("Play again")
+  expect not says_no_star(tab)
+  date_math(tab)
+  pass_and_win(tab)
+  expect count_stars(tab) == 3
+}
+
+test "handing a game back, taking every move back or opening it again doesn't bring its star back" {
+  var tab = open_tab("/")
+  date_math(tab)
+  click_each(tab, ["Both", "Carry on from here", "Teacher", "Carry on from here"])
+  starts_over = each(true, false)
+  if starts_over { tab.click("Take back") }
+  if each(true, false) { tab = open_tab("/") }
+  expect says_no_star(tab)
+  if starts_over { date_math(tab) }
+  pass_and_win(tab)
+  tab.reload()
+  expect count_stars(tab) == 0
+}
+
+test "declining to carry on, or starting again, doesn't cost the star" {
+  tab = open_tab("/")
+  date_math(tab)
+  if each(true, false) {
+    click_each(tab, ["Both", "Keep playing"])
+  } else {
+    click_each(tab, ["Both", "Carry on from here", "Teacher", "Start again"])
+    date_math(tab)
+  }
+
+  pass_and_win(tab)
+  expect not says_no_star(tab) and count_stars(tab) == 2
+}
+
+test "the notebook speaks of a change of hands only in the six terms" {
+  tab = if each(true, false) { open_with(quiz) } else { open_straight_week() }
+  click_each(tab, ["Pass", "Class", "Carry on from here"])
+  expect not says_no_star(tab)
+}
+
+test "the players who took over are the latest choices, and the stars stay" {
+  tab = open_with(first_week)
+  tab.type("Opponent", "sleepy")
+  click_each(tab, ["Carry on from here", "Both", "Carry on from here"])
+  tab.store(:local, game_key, "nonsense")
+  tab.reload()
+  expect tab.value("Opponent") == "sleepy" and tab.attribute("Both", "aria-pressed") == "true"
+  expect moves(tab).is_empty() and count_stars(tab) == 2
 }
