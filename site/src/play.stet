@@ -71,7 +71,10 @@ task return_to_verdict {
 
 // The game stands still while the page asks whether to start again, or a term is being drawn.
 task take_pages_turn {
-  run while @is_pages_turn and not start.running and not @is_offering_handover and not editing.is_open
+  run while @is_pages_turn
+    and not start.running
+    and not @is_offering_handover
+    and not editing.is_open
   restart on @on_board
 
   (so_far, skill) = (@played, @setup.skill)

@@ -70,7 +70,10 @@ pub fn Sitting.carried_on(self, seat: Seat, skill: Skill) -> Sitting {
   }
 
   // Whoever takes over, a reload doesn't drop the game, and a new one still has to ask.
-  claim if @is_lawful() { result.is_lawful() }
+  claim if @is_lawful() returns true {
+    if result.is_lawful() returns is_still_lawful { is_still_lawful }
+  }
+
   claim result.is_at_stake() == @is_at_stake()
 
   by_person = List.filled_by(@moves.size, index => @was_made_by_person(index))
@@ -129,8 +132,8 @@ pub fn Sitting.is_at_stake(self) -> Bool {
   claim result == (has_moved and @moves.size < 2 * @setup.term.rounds)
 
   // Until a game changes hands, a person's moves are those of their side.
-  claim if not @has_changed_hands() {
-    has_moved == any index in 0..@moves.size { @is_on_persons_side(index) }
+  claim if not @has_changed_hands() and @moves.size < 2 * @setup.term.rounds {
+    result == any index in 0..@moves.size { @is_on_persons_side(index) }
   }
 
   for index in 0..@moves.size {
