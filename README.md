@@ -109,9 +109,12 @@ These hold for every calendar and every game, for calls that return. They're abo
 - **The cards.** During play, a date's number is the step at which it falls, and it's gold just when it would survive. In the argument, it's marked at that step and no sooner, and only survivors are stamped.
 - A date survives just when the longest run of dates from it is longer than the class's steps, and the quick count of those runs is right.
 - The opponent considers every move that the rules allow, and picks no other. The Ruthless one never lets a won game slip, and at any skill the class takes a win that's there on the last move. The search behind Hint finds a winning move just when there is one.
-- **The stars.** Adding a win to the record loses no other. A term's stars on a side are those of the hardest opponent that the record has as beaten there. A game earns a win just when a person has won it on one of the six terms, so a drawn term never does (rule 10). That the page adds just that win, and saves it, is only tested.
-- **The game that comes back.** A game that's written as JSON reads back as the same term, side, opponent and moves. It's accepted just when its term is one of the six or passes the check of a pop quiz's form or of a drawn term, and the rules allow each move in its turn. A quiz that passes has a way through it, and a quiz's rounds and supplies. The opening game is the accepted one, unchanged, or else one of the six terms with no moves. That the check passes every quiz that the page makes, and never panics on a damaged one, is only tested. A saved quiz isn't solved again, so one that's written by hand may be unbalanced.
-- **Take back, and when to ask.** Take back goes to just before a person's last move, and is possible just when there is one. A game counts as at stake just when it has such a move and a turn is left. That each choice then asks is only tested.
+- **The stars.** Adding a win to the record loses no other. A term's stars on a side are those of the hardest opponent that the record has as beaten there. A game earns a win just when a person has won it on one of the six terms and it hasn't changed hands, so a drawn term never does (rule 10). That the page adds just that win, and saves it, is only tested.
+- **The game that comes back.** A game that's written as JSON reads back as the same term, side, opponent, moves and change of hands. It's accepted just when its term is one of the six or passes the check of a pop quiz's form or of a drawn term, the rules allow each move in its turn, and it didn't change hands after more moves than it has. A quiz that passes has a way through it, and a quiz's rounds and supplies. The opening game is the accepted one, unchanged, or else one of the six terms with no moves. That the check passes every quiz that the page makes, and never panics on a damaged one, is only tested. A saved quiz isn't solved again, so one that's written by hand may be unbalanced.
+- **Take back, and when to ask.** Take back goes to just before the last move of a side that a person now plays, and is possible just when there is one. It leaves the players as they are. A game counts as at stake just when a turn is left and it has a move that a person made, whoever plays that side now. That each choice then asks is only tested.
+- **Rule 11.** Carrying on sets the side and opponent that it's given. It keeps the term, the side that the start favored and the moves, which are all that the position is worked out from. The game is at stake just if it was before, and one that would have been accepted after a reload still is.
+- **Rule 12.** Carrying on marks a game as having changed hands, and no move, take-back, further change of hands or trip through JSON removes the mark. A marked game earns no win. That the page changes a game only in those ways is only tested.
+- **The advice.** The desk is told that a kind of move can be made just when the rules allow one of that kind. The words that it then chooses are only tested.
 - **Drawing.** Each change adds or removes just the stops, dates, routes and days that the rules say. None leaves the first or last day with anything but its classroom stop, a stop after the last day, or a route that skips a lane. Which changes are offered, and Undo, are only tested.
 - **Rule 8.** The term that's made from a drawing has exactly its days, stops, dates, routes, figures and trimmed title. A term that passes the check of a drawn term reads back unchanged from its JSON and from its link. Any term that passes, and so any that's read from a link or listed in My terms, has a way through, a calendar of the shape above, and a title and figures within their limits. That the check passes all that the editor saves, and refuses a title of two lines, is only tested.
 - **Rule 9.** With the steps that are worked out for a drawn term, the class can force a win, whoever plays it. With any fewer, down to 1, the teacher can. That the editor shows the answer for the term as it stands, and no other, is only tested.
@@ -123,15 +126,16 @@ These hold for every calendar and every game, for calls that return. They're abo
 - That the page hands the game on the board to the opponent, to Hint and to the cards. Whole games are played on the page beside the proved rules, comparing the buttons on offer, the page's moves, the hints, the notebook and the winner.
 - That each change to the game is saved and comes back. Games are played with a reload after every step beside a page that's never reloaded, and in two tabs at once. Damaged and unlawful games are dropped, and the stars stay.
 - That every choice asks when a game is at stake, and that declining changes neither the page nor what comes back.
+- That only another side or opponent offers to carry on, that carrying on ends a hint, a preview or a rehearsal, and that the notebook says when a game earns no star.
 - That each of the six terms can be won from either side against best play, and that a term's sketch is read as the right calendar.
 - That the game waits while a term is drawn, that leaving asks, that two tabs keep each other's terms, and that a link asks once and a bad one changes nothing.
 - Which reason is given for a refusal.
 - All that the page draws, words and does: the cards as they're drawn, the lines, the scoreboard, the notebook with up to ten steps, the animation, the handlers and saving.
 - That a double click on a move does just what one click does.
 - That each control tells the keyboard what it tells the pointer, and that a tip goes away as soon as it's no longer true.
-- The layout, in several sizes of window: a preview moves nothing, the desk hides neither the move that has the focus nor the first date that a step rules out, the whole of a hint's ring comes into sight, and no two pairs of scissors overlap. On a phone, the editor and the scoreboard fit a term of ten dates and 13 steps.
+- The layout, in several sizes of window: a preview moves nothing, the desk hides neither the move that has the focus nor the first date that a step rules out, the whole of a hint's ring comes into sight, and no two pairs of scissors overlap. On a phone, the editor and the scoreboard fit a term of ten dates and 13 steps, and the three answers show whole.
 
-The argument, the runs, the closures, the words of each reason, the search and the steps needed are also compared with slow, plain models on random calendars.
+The argument, the runs, the closures, the words of each reason, the search and the steps needed are also compared with slow, plain models on random calendars. So are random runs of moves, changes of hands and take-backs, on the six terms.
 
 These were tried by hand on the built site, and have no test: links when it's hosted in a folder, and the editor when no worker can be loaded. On the fullest calendars, the steps needed took 1 to 4 seconds, and Hint under one.
 
@@ -156,4 +160,4 @@ It's all in site/src.
 | play, playback, sitting, progress, seat, keys, editing, shelf, copier | The state, and what changes it |
 | The rest | The views, each with its own style sheet if it needs one |
 
-The page uses Stet's look, icons, dialog, tooltips and shortcuts, and extra/undo in the editor. Take back doesn't use that, since the list of moves already says how far it goes. My terms leaves storage.records, which lists a term before it's stored, and the editor has to know that it's saved before it closes. It leaves extra/zoomable, since the board turns to run down a phone's page and needs no zooming. It leaves toasts too, since each message has to stay under the board while it applies.
+The page uses Stet's look, icons, dialog, tooltips and shortcuts, and extra/undo in the editor. Take back doesn't use that, since the list of moves already says how far it goes. The question with three answers is an AlertDialog, since dialog.confirm has only two. My terms leaves storage.records, which lists a term before it's stored, and the editor has to know that it's saved before it closes. It leaves extra/zoomable, since the board turns to run down a phone's page and needs no zooming. It leaves toasts too, since each message has to stay under the board while it applies.
