@@ -185,7 +185,9 @@ test "the page takes the class from a friend, and Take back leaves it playing" {
   wait(2s)
   expect has_route(tab, "Math to Zoo", "closed")
   tab.click("Take back")
-  expect at_rest(tab) == opening and players(tab) == ["You", "Sharp computer"]
+  note = "This game has changed hands, so it earns no star."
+  expect tab.is_visible(note) and players(tab) == ["You", "Sharp computer"]
+  expect at_rest(tab).map(part => part.replace("{note}\n", "")) == opening
 }
 
 test "carrying on ends a rehearsal, and the page finishes a game that's handed to it" {
