@@ -1,0 +1,32 @@
+# Reviews
+
+## 2027-01-09, at 3486cc4
+
+I found one bug, which is small and needs two tabs. I found none in the rules of play, the argument, the opponent or the editor.
+
+### What I tried
+
+All of it was on the release build, in Chromium, served from a folder.
+
+- **The proved rules, against a model of my own** that lists every way. That was 96 games on random drawn terms, with 69 changes of hands among take-backs and reloads, 63 watched games across the three opponents, and 403 changes in the editor. The numbers, moves on offer, hints, the page's moves, verdicts, steps needed and saved terms all agreed.
+- **Doing things twice:** double clicks and taps on the desk in seven sizes of window, a held Enter, and the shortcuts while a dialog is open.
+- **Links:** over a game, over a drawing and over another link's question, with Back and Forward. Titles with emoji, tabs and invisible characters.
+- **Keeping things:** two tabs, storage that's full or forbidden, and a worker that won't load.
+- **The largest input:** about 500 ten-day, three-round calendars, bred to be slow. On the slowest, the steps needed took 5 seconds (10 on a busy machine) and Hint took 4.
+
+### Bugs
+
+**1. Deleting a term also deletes a newer version that another tab has just saved.**
+
+- Input: in tab A, save a term as "Monday", and press its Delete. Leave the question open. In tab B, edit Monday, add Zoo, retitle it "Tuesday" and save. Back in tab A, where the question still reads "“Monday” will be gone from My terms", press Delete.
+- Right answer: Tuesday is still in My terms, or tab A asks again about it. README.md says "Two tabs lose none of each other's terms", and only Monday's loss was agreed to. If Delete is pressed just before B saves, Tuesday is kept.
+- What it did: My terms is empty in every tab. Tuesday is gone from storage, with no warning and no way back.
+
+### For the owner to decide
+
+Each of these looks deliberate, or is within the written rules, but could hurt a user. I saw each one.
+
+1. **An idle tab can replace another tab's unfinished game, without asking.** Open two tabs. Make a move in A, and choose Permission Slips in B. Reload A, and its game is gone. README.md says that the game changed last is the one that comes back. Should B ask first?
+2. **Nobody can take over a game that only the page has played.** In Watch, let it make two moves, and choose Class. The game starts again at once, with no question and no "Carry on from here". That follows the rule on when to ask, but the ticket's pupil who "wants to take the class from the page" may well be watching.
+3. **A game that has changed hands can still earn its star in a second tab.** As the teacher against Sharp, put a date on Math, let the class reply, and open a second tab. In the first, choose Ruthless and carry on. Pass in the second, and it earns two stars. A reload of the first then shows that win. Does rule 12 cover the copy?
+4. **Damage to the saved choices takes every star with it, and nothing says so.** With two stars earned, I changed `seat` to `"x"` under the key `exam-nobody-expects`, and left `wins` whole. After a reload there were no stars. Rule 6 says "Nothing loses a star", but I found no way to cause this from the page.
