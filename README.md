@@ -97,28 +97,43 @@ From the owner, these must always hold too:
 
 ## What's proved
 
-These hold for every calendar and every game, for calls that return. They're about the values that the page is given to draw. No proof covers a view or a handler.
+These hold for every calendar and every game, whenever the code gives an answer. Two gaps apply to them all:
 
-- **Rule 1.** The argument's survivors are exactly the dates that rule 1 leaves after the class's steps.
+- The proofs are about the rules, and stop short of the page. That the page asks the right rule, shows its answer in the right words, and saves it in the browser is only tested.
+- They start from a given position. That the position on the board is the term's opening with each of the game's moves played in order is only tested.
+
+### The argument
+
+- **Rule 1.** The dates that survive are exactly those that rule 1 leaves after the class's steps. A date survives just when the most dates on one way, counting from it, are more than those steps.
 - **Rule 2.** A date that comes after another is on a later day.
-- **Rule 3.** The opponent scores a move by the teacher's lead after the best reply (Sleepy doesn't look at replies), then the lead at once, then how many dates would survive, and then how many are possible. The lead is how many more steps the class would need. Each figure uses the steps that the class has in that position. The opponent plays the move that scores best for its side, unless it's Ruthless and has a forced win.
-- **Rule 4.** Every possible date either survives or has one elimination, and never both. That records the step at which it falls, and lists exactly the possible dates after it, all of which fell earlier. The notebook's list has, under each step so far, just the dates that fall at it, and by the verdict it has them all. The list of dates that are cut off is exact too. Wording a reason and drawing the list are only tested.
-- **The moves.** A move is accepted just when the rules above allow it, so there's always a way through the term, and the side to move can always pass. The teacher moves first, and the sides alternate.
+- **Rule 4.** Every possible date either survives or falls, once, with a reason. The reason lists exactly the possible dates after it, all of which fell earlier. The notebook has each date under the step at which it falls, and by the verdict it has them all. Its list of cut-off dates is exact too.
+- **The cards.** During play, a date's number is the step at which it falls, and it's gold just when it would survive. In the argument, it's marked at that step and no sooner, and only survivors are stamped. Next and Previous skip nothing.
+- **The verdict.** The argument uses the game's own calendar and steps. It ends "Surprise!", and the teacher wins, just when a date survives. You've won just when the game is over and the verdict is for your side against the page.
+
+### Moves and the opponent
+
+- **Which moves are allowed.** A move is accepted just when the rules above allow it. There's always a way through the term, and the side to move can always pass. The teacher moves first, and the sides alternate.
 - **What a move changes.** A fork adds its one stop and the routes to the stops beside it. A date comes from the teacher's supply, and a step from those for sale. A closure closes its one route. Nothing else on the calendar changes, and no move reopens a route or rubs a date out.
-- **The verdict.** The argument that's made for a game is about that game's calendar and steps. It leaves a survivor, and its headline is "Surprise!", just when the game names the teacher as the winner. A person counts as having won just when the game is over and the verdict is for their side against the page. Stepping forward or back skips no beat.
-- **The cards.** During play, a date's number is the step at which it falls, and it's gold just when it would survive. In the argument, it's marked at that step and no sooner, and only survivors are stamped.
-- A date survives just when the longest run of dates from it is longer than the class's steps, and the quick count of those runs is right.
-- The opponent considers every move that the rules allow, and picks no other. The Ruthless one never lets a won game slip, and at any skill the class takes a win that's there on the last move. The search behind Hint finds a winning move just when there is one.
-- **The stars.** Adding a win to the record loses no other. A term's stars on a side are those of the hardest opponent that the record has as beaten there. A game earns a win just when a person has won it on one of the six terms and it hasn't changed hands, so a drawn term never does (rule 10). That the page adds just that win, and saves it, is only tested.
-- **The game that comes back.** A game that's written as JSON reads back as the same term, side, opponent, moves and change of hands. It's accepted just when its term is one of the six or passes the check of a pop quiz's form or of a drawn term, the rules allow each move in its turn, and it didn't change hands after more moves than it has. A quiz that passes has a way through it, and a quiz's rounds and supplies. The opening game is the accepted one, unchanged, or else one of the six terms with no moves. That the check passes every quiz that the page makes, and never panics on a damaged one, is only tested. A saved quiz isn't solved again, so one that's written by hand may be unbalanced.
-- **Take back, and when to ask.** Take back goes to just before the last move of a side that a person now plays, and is possible just when there is one. It leaves the players as they are. A game counts as at stake just when a turn is left and it has a move that a person made, whoever plays that side now. That each choice then asks is only tested.
-- **Rule 11.** Carrying on sets the side and opponent that it's given. It keeps the term, the side that the start favored and the moves, which are all that the position is worked out from. The game is at stake just if it was before, and one that would have been accepted after a reload still is.
-- **Rule 12.** Carrying on marks a game as having changed hands, and no move, take-back, further change of hands or trip through JSON removes the mark. A marked game earns no win. That the page changes a game only in those ways is only tested.
-- **The advice.** The desk is told that a kind of move can be made just when the rules allow one of that kind. The words that it then chooses are only tested.
-- **Drawing.** Each change adds or removes just the stops, dates, routes and days that the rules say. None leaves the first or last day with anything but its classroom stop, a stop after the last day, or a route that skips a lane. Which changes are offered, and Undo, are only tested.
-- **Rule 8.** The term that's made from a drawing has exactly its days, stops, dates, routes, figures and trimmed title. A term that passes the check of a drawn term reads back unchanged from its JSON and from its link. Any term that passes, and so any that's read from a link or listed in My terms, has a way through, a calendar of the shape above, and a title and figures within their limits. That the check passes all that the editor saves, and refuses a title of two lines, is only tested.
-- **Rule 9.** With the steps that are worked out for a drawn term, the class can force a win, whoever plays it. With any fewer, down to 1, the teacher can. That the editor shows the answer for the term as it stands, and no other, is only tested.
-- Every pop quiz that the page makes can be won from either side against best play. That making one comes to an end isn't proved, though it did for each of 12,000 seeds that were tried.
+- **Rule 3.** The opponent considers every allowed move, and no other, using the steps that the class has in each position. It plays the one that's best for its side by the teacher's lead, which is how many more steps the class would need. Sleepy takes the lead at once, and the others take it after the best reply. Ties go by the lead at once, then by the dates that would survive, and then by those that are possible.
+- **Forced wins.** Ruthless plays a forced win first, so it never lets a won game slip. At any skill, the class takes a win that's there on the last move. Hint finds a winning move just when there is one.
+- **The advice.** Which kinds of move can be made is worked out exactly.
+- **Pop quizzes.** In every quiz that the page makes, the teacher can force a win, and so can the class if it has its extra step. That making one comes to an end isn't proved, though it did for each of 12,000 seeds that were tried.
+
+### Keeping a game, and changing hands
+
+- **Rule 5.** A saved game reads back with the same term, side, opponent, moves and change of hands. It comes back just when the rules allow each move in its turn, it didn't change hands after more moves than it has, and its term is one of the six or passes the check for a pop quiz or a drawn term. Otherwise the page opens on one of the six, with no moves.
+- **A saved pop quiz** that passes its check has a way through, and a quiz's rounds and supplies. It isn't solved again, so one that's written by hand may be unbalanced. That every real quiz passes, and that a damaged one can't crash the check, is only tested.
+- **Take back** goes to just before the last move of a side that you now play, and is possible just when there is one. It leaves the players as they are.
+- **When to ask.** A game counts as worth asking about just when it's unfinished and a person's move stands, whoever plays that side now.
+- **Rule 11.** Carrying on sets the chosen side and opponent, and keeps the term, the moves and the class's starting steps. It doesn't change whether a new game has to ask, or stop the game from coming back.
+- **Rule 12.** Carrying on marks the game as having changed hands, and a marked game earns no star. No move, take-back, save or further change of hands removes the mark. A copy of the game that's already open in another tab isn't marked.
+- **The stars.** A win is recorded just when a person beats the page on one of the six terms, in a game that hasn't changed hands. So a drawn term earns none (rule 10). Recording a win loses no other, and a term's stars on a side are those of the hardest opponent beaten there.
+
+### Drawing
+
+- **The editor's changes.** Each adds or removes just the stops, dates, routes and days that the rules say. None leaves the first or last day with anything but its classroom stop, a stop after the last day, or a route that skips a lane. The calendar that a new drawing or a copy starts from, which changes are offered, and Undo are only tested.
+- **Rule 8.** The term that's made from a drawing has exactly its days, stops, dates, routes, figures and trimmed title. If it passes the check for a drawn term, it reads back unchanged from its saved form and from its link. Only terms that pass are opened from a link or listed in My terms. They have a way through, a calendar of the shape above, and a title and figures within their limits. That everything the editor saves passes the check, and that a title of two lines doesn't, is only tested.
+- **Rule 9.** With the steps that are worked out for a drawn term, the class can force a win, whoever plays it. With any fewer, down to 1, the teacher can.
 
 ## What's only tested
 
@@ -128,7 +143,8 @@ These hold for every calendar and every game, for calls that return. They're abo
 - That every choice asks when a game is at stake, and that declining changes neither the page nor what comes back.
 - That only another side or opponent offers to carry on, that carrying on ends a hint, a preview or a rehearsal, and that the notebook says when a game earns no star.
 - That each of the six terms can be won from either side against best play, and that a term's sketch is read as the right calendar.
-- That the game waits while a term is drawn, that leaving asks, that two tabs keep each other's terms, and that a link asks once and a bad one changes nothing.
+- That the game waits while a term is drawn, that leaving asks, that the steps needed are shown only for the term as it stands, and that a link asks once and a bad one changes nothing.
+- That saving a term in one tab loses none of another's. Deleting one can, as REVIEWS.md says.
 - Which reason is given for a refusal.
 - All that the page draws, words and does: the cards as they're drawn, the lines, the scoreboard, the notebook with up to ten steps, the animation, the handlers and saving.
 - That a double click on a move does just what one click does.
@@ -137,7 +153,7 @@ These hold for every calendar and every game, for calls that return. They're abo
 
 The argument, the runs, the closures, the words of each reason, the search and the steps needed are also compared with slow, plain models on random calendars. So are random runs of moves, changes of hands and take-backs, on the six terms.
 
-These were tried by hand on the built site, and have no test: links when it's hosted in a folder, and the editor when no worker can be loaded. On the fullest calendars, the steps needed took 1 to 4 seconds, and Hint under one.
+These were tried by hand on the built site, and have no test: links when it's hosted in a folder, and the editor when no worker can be loaded. On the fullest calendars, the steps needed took up to 5 seconds, and Hint up to 4.
 
 Some rules are checked at run time, and panic if they're broken: that a term's sketch is well formed and has a way through it, that each move in a game's record is allowed when it's replayed, and that the opponent isn't asked to move once the game is over.
 
