@@ -119,6 +119,39 @@ test "an edit is kept, and loses nothing, if another tab has meanwhile changed o
   expect titles_on_a_later_visit().join(" ") == (if is_deleted { "Mine" } else { "Theirs Mine" })
 }
 
+const changed_elsewhere = "Another tab changed that term, so it wasn't deleted."
+
+test "a term that another tab changes while Delete asks is kept, until it's deleted again" {
+  title = each("Tuesday", "Monday")
+  (tab, other) = (open_with_terms(["Monday"]), open_with_terms([]))
+  tab.click("Delete Monday")
+  click_each(other, ["Edit Monday", "Add Zoo (Tue 2)"])
+  save_as(other, title)
+  tab.click("Delete")
+  expect my_titles(tab) == [title] and tab.texts(role(:alert)) == [changed_elsewhere]
+  for either in [other, tab] {
+    expect my_titles(either) == [title] and either.count(css(".my-terms circle")) == 6
+    either.reload()
+    click_each(either, ["Terms", "Edit {title}"])
+    expect cards(either, "stop").has("Zoo")
+    click_each(either, ["Close", "Terms"])
+  }
+
+  click_each(tab, ["Delete {title}", "Delete"])
+  expect my_titles(tab).is_empty() and titles_on_a_later_visit().is_empty()
+}
+
+test "Delete has no complaint if another tab has deleted the term, or changed only another" {
+  (tab, other) = (open_with_terms(["Monday", "Friday"]), open_with_terms([]))
+  tab.click("Delete Monday")
+  if each(true, false) { click_each(other, ["Delete Monday", "Delete"]) }
+  other.click("Edit Friday")
+  save_as(other, "Good Friday")
+  tab.click("Delete")
+  expect tab.texts(role(:alert)).is_empty()
+  expect my_titles(tab) == ["Good Friday"] and titles_on_a_later_visit() == ["Good Friday"]
+}
+
 test "a term that's damaged or against the rules is left out, and costs no other" {
   tab = open_with_terms(["A", "B", "C"])
   key = tab.stored_keys(:local).filter(key => key.starts_with(shelf.key_prefix))[1]
