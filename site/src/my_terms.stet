@@ -42,7 +42,7 @@ pub view MyTerms(just_saved: Text?, on.close) {
       is_destructive: true,
     )
     if not is_sure { return }
-    @has_failed_to_delete = not shelf.delete(kept.id)
+    @has_failed_to_delete = not shelf.delete(kept)
     @all = shelf.list()
   }
 

@@ -1,3 +1,4 @@
+import random
 import test_tabs { BrowserTab, css, open_tab, role, wait }
 import ./page_helpers {
   at_rest, cards, click_each, my_titles, open_editor, put_dates, save_as, settings,
@@ -150,6 +151,76 @@ test "Delete has no complaint if another tab has deleted the term, or changed on
   tab.click("Delete")
   expect tab.texts(role(:alert)).is_empty()
   expect my_titles(tab) == ["Good Friday"] and titles_on_a_later_visit() == ["Good Friday"]
+}
+
+// The model's terms. A version has the term's title, and then its figures.
+data Listed { number: Int, version: List<Text> }
+
+type Doing = looking | being_asked(Listed) | redrawing(Listed)
+
+const fields: List<Text> = ["Title", "Rounds", "Dates to add", "Steps", "Steps for sale"]
+const as_first_saved: List<Text> = ["1", "2", "1", "2", "1"]
+
+test "however two tabs take turns, a term goes only if it's just as it was when Delete asked" {
+  set_time_limit(120s)
+  var rng = random.new(each(1..=4))
+  tabs = [open_with_terms([]), open_with_terms([])]
+  var model = List<Listed>(), doing = [Doing.looking, :looking], last_number = 0, kept_count = 0
+  for _ in 0..100 {
+    turn = rng.below(2)
+    tab = tabs[turn]
+
+    // People are slow to answer, which gives the other tab time.
+    if doing[turn] is :being_asked(_) and rng.chance(0.7) { continue }
+    match replace(edit doing[turn], :looking) {
+      :looking => {
+        if model.size < 2 {
+          last_number += 1
+          tab.click("Draw a term")
+          save_as(tab, "1")
+          model.push(Listed { number: last_number, version: as_first_saved })
+        }
+
+        place = rng.below(model.size)
+        (verb, next) = if rng.chance(0.3) {
+          ("Delete", Doing.being_asked(model[place]))
+        } else {
+          ("Edit", Doing.redrawing(model[place]))
+        }
+
+        tab.click(css(".my-terms li:nth-child({place + 1}) [aria-label^='{verb}']"))
+        doing[turn] = next
+      }
+      :being_asked(asked) => {
+        tab.click("Delete")
+        model.retain(listed => listed != asked)
+        is_kept = model.any(listed => listed.number == asked.number)
+        expect tab.texts(role(:alert)).join("") == (if is_kept { changed_elsewhere } else { "" })
+        if is_kept { kept_count += 1 }
+      }
+      :redrawing(opened) => {
+        var saved = opened
+        field = rng.below(fields.size)
+        saved.version[field] = "{rng.between(1, 3)}"
+        tab.type(fields[field], saved.version[field])
+        tab.click("Save")
+        if model.find(opened) is some(place) {
+          model[place] = saved
+        } else {
+          last_number += 1
+          model.push(Listed { ..saved, number: last_number })
+        }
+      }
+    }
+
+    wait(1s)
+    for index, either in tabs {
+      if doing[index] != :looking { continue }
+      expect my_titles(either) == model.map(listed => listed.version[0])
+    }
+  }
+
+  expect kept_count > 0
 }
 
 test "a term that's damaged or against the rules is left out, and costs no other" {

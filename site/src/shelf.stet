@@ -37,4 +37,13 @@ pub fn save(term: Term, replacing: Kept?) -> Text? {
 }
 
 // Returns false if the browser refuses.
-pub fn delete(id: Str) -> Bool { Storage.set(:local, "{key_prefix}{id}", none) }
+pub fn delete(kept: Kept) -> Bool {
+  // All that can go is this term, and only if it has just been found to be this very version.
+  claim before Storage.set(_, key, _) {
+    key == "{key_prefix}{kept.id}"
+      and last read(kept.id) returned some(found)
+      and found == kept.term
+  }
+
+  Storage.set(:local, "{key_prefix}{kept.id}", none)
+}
