@@ -39,6 +39,7 @@ From the owner, these must always hold too:
 10. No term that's drawn, or comes from a link, changes a star.
 11. Carrying on changes who plays, and nothing about the position.
 12. A game that has changed hands never earns a star.
+13. Deleting a term removes only the version that you were asked about.
 
 ### Play
 
@@ -89,6 +90,7 @@ From the owner, these must always hold too:
 
 - My terms are listed in the order that they were first saved, and titles may repeat. Deleting one asks first. One that's damaged is left out of the list, and costs no other.
 - Two tabs lose none of each other's terms. If one tab saves a term that the other has meanwhile changed, both versions are kept. If the other has deleted it, it comes back.
+- If another tab changes a term while Delete is asking about it, even under the same title, nothing is deleted, and My terms says so. If the term is already gone, it says nothing.
 - A drawn term plays as the six do, except that the class starts with exactly its steps, it earns no star, and with no rounds the argument starts at once.
 - A game has its own copy of its term, so editing or deleting the term doesn't change it.
 - A link holds the whole term, after the `#` of the page's own address. If it can't be copied, it's shown.
@@ -133,6 +135,7 @@ These hold for every calendar and every game, whenever the code gives an answer.
 
 - **The editor's changes.** Each adds or removes just the stops, dates, routes and days that the rules say. None leaves the first or last day with anything but its classroom stop, a stop after the last day, or a route that skips a lane. The calendar that a new drawing or a copy starts from, which changes are offered, and Undo are only tested.
 - **Rule 8.** The term that's made from a drawing has exactly its days, stops, dates, routes, figures and trimmed title. If it passes the check for a drawn term, it reads back unchanged from its saved form and from its link. Only terms that pass are opened from a link or listed in My terms. They have a way through, a calendar of the shape above, and a title and figures within their limits. That everything the editor saves passes the check, and that a title of two lines doesn't, is only tested.
+- **Rule 13.** Deleting a term touches no other, and removes this one only if it has just been read from storage and found to be the version that was given. Nothing but saving and deleting a term, and saving the choices, the stars and the game, writes to storage. That the version given is the one that you were asked about, and that an unchanged term does go, is only tested. A browser has no lock on its storage, so a save that's made in the same few milliseconds can be missed.
 - **Rule 9.** With the steps that are worked out for a drawn term, the class can force a win, whoever plays it. With any fewer, down to 1, the teacher can.
 
 ## What's only tested
@@ -144,7 +147,7 @@ These hold for every calendar and every game, whenever the code gives an answer.
 - That only another side or opponent offers to carry on, that carrying on ends a hint, a preview or a rehearsal, and that the notebook says when a game earns no star.
 - That each of the six terms can be won from either side against best play, and that a term's sketch is read as the right calendar.
 - That the game waits while a term is drawn, that leaving asks, that the steps needed are shown only for the term as it stands, and that a link asks once and a bad one changes nothing.
-- That saving a term in one tab loses none of another's. Deleting one can, as REVIEWS.md says.
+- That saving a term in one tab loses none of another's, and what Delete says. While Delete asks, another tab edits and deletes at random, beside a plain list.
 - Which reason is given for a refusal.
 - All that the page draws, words and does: the cards as they're drawn, the lines, the scoreboard, the notebook with up to ten steps, the animation, the handlers and saving.
 - That a double click on a move does just what one click does.

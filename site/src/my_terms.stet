@@ -7,14 +7,14 @@ import ./draft { Draft }
 import ./editing
 import ./link
 import ./play
-import ./shelf { Kept }
+import ./shelf { Kept, Obstacle }
 import ./timetable { TermTile }
 
 data Shared { kept: Kept, address: Text, is_copied: Bool }
 
 pub view MyTerms(just_saved: Text?, on.close) {
   var all = shelf.list()
-  var has_failed_to_delete = false
+  var not_deleted: Obstacle? = none
   var shared: Shared? = none
   live other_tabs = storage.watch(shelf.key_prefix, on.outside_change: @all = shelf.list())
 
@@ -42,8 +42,9 @@ pub view MyTerms(just_saved: Text?, on.close) {
       is_destructive: true,
     )
     if not is_sure { return }
-    @has_failed_to_delete = not shelf.delete(kept)
+    @not_deleted = shelf.delete(kept)
     @all = shelf.list()
+    if @not_deleted is not none { Window.scroll_into_view("not-deleted") }
   }
 
   <section class="my-terms" aria-label="My terms" tabindex="-1">
@@ -52,8 +53,13 @@ pub view MyTerms(just_saved: Text?, on.close) {
       if @all.is_empty() { "You haven't saved any yet. " }
       "In a term that you draw, the class has just the steps that you give it, and there are no stars."
     </p>
-    if @has_failed_to_delete {
-      <p role="alert" class="danger">"This browser wouldn't delete that term."</p>
+    if @not_deleted is some(obstacle) {
+      <p id="not-deleted" role="alert" class="danger">
+        match obstacle {
+          :changed => "Another tab changed that term, so it wasn't deleted."
+          :browser_refused => "This browser wouldn't delete that term."
+        }
+      </p>
     }
     <ul>
       for kept in @all {

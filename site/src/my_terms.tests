@@ -142,6 +142,21 @@ test "a term that another tab changes while Delete asks is kept, until it's dele
   expect my_titles(tab).is_empty() and titles_on_a_later_visit().is_empty()
 }
 
+test "the news that a term was kept comes into sight from far down the list, and goes with the term" {
+  set_time_limit(120s)
+  (tab, other) = (open_with_terms(["A", "B", "C", "D", "E"]), open_with_terms([]))
+  tab.resize(390, 700)
+  tab.click("Delete E")
+  other.click("Edit E")
+  save_as(other, "F")
+  tab.click("Delete")
+  wait(1s)
+  (news, dialog) = (tab.bounding_box(role(:alert)), tab.bounding_box(css(".timetable")))
+  expect dialog.y <= news.y and news.y + news.height <= dialog.y + dialog.height
+  click_each(tab, ["Delete F", "Delete"])
+  expect tab.texts(role(:alert)).is_empty() and my_titles(tab) == ["A", "B", "C", "D"]
+}
+
 test "Delete has no complaint if another tab has deleted the term, or changed only another" {
   (tab, other) = (open_with_terms(["Monday", "Friday"]), open_with_terms([]))
   tab.click("Delete Monday")
@@ -153,74 +168,55 @@ test "Delete has no complaint if another tab has deleted the term, or changed on
   expect my_titles(tab) == ["Good Friday"] and titles_on_a_later_visit() == ["Good Friday"]
 }
 
-// The model's terms. A version has the term's title, and then its figures.
+const fields: List<Text> = ["Title", "Rounds", "Dates to add", "Steps", "Steps for sale"]
+
+// This is a term in the model. Its version is what's in each of those fields.
 data Listed { number: Int, version: List<Text> }
 
-type Doing = looking | being_asked(Listed) | redrawing(Listed)
+fn press_on_term(tab: BrowserTab, place: Int, verb: Str) {
+  tab.click(css(".my-terms li:nth-child({place + 1}) [aria-label^='{verb}']"))
+}
 
-const fields: List<Text> = ["Title", "Rounds", "Dates to add", "Steps", "Steps for sale"]
-const as_first_saved: List<Text> = ["1", "2", "1", "2", "1"]
-
-test "however two tabs take turns, a term goes only if it's just as it was when Delete asked" {
+test "whatever another tab does meanwhile, a term goes only if it's as it was when Delete asked" {
   set_time_limit(120s)
-  var rng = random.new(each(1..=4))
-  tabs = [open_with_terms([]), open_with_terms([])]
-  var model = List<Listed>(), doing = [Doing.looking, :looking], last_number = 0, kept_count = 0
-  for _ in 0..100 {
-    turn = rng.below(2)
-    tab = tabs[turn]
-
-    // People are slow to answer, which gives the other tab time.
-    if doing[turn] is :being_asked(_) and rng.chance(0.7) { continue }
-    match replace(edit doing[turn], :looking) {
-      :looking => {
-        if model.size < 2 {
-          last_number += 1
-          tab.click("Draw a term")
-          save_as(tab, "1")
-          model.push(Listed { number: last_number, version: as_first_saved })
-        }
-
-        place = rng.below(model.size)
-        (verb, next) = if rng.chance(0.3) {
-          ("Delete", Doing.being_asked(model[place]))
-        } else {
-          ("Edit", Doing.redrawing(model[place]))
-        }
-
-        tab.click(css(".my-terms li:nth-child({place + 1}) [aria-label^='{verb}']"))
-        doing[turn] = next
-      }
-      :being_asked(asked) => {
-        tab.click("Delete")
-        model.retain(listed => listed != asked)
-        is_kept = model.any(listed => listed.number == asked.number)
-        expect tab.texts(role(:alert)).join("") == (if is_kept { changed_elsewhere } else { "" })
-        if is_kept { kept_count += 1 }
-      }
-      :redrawing(opened) => {
-        var saved = opened
-        field = rng.below(fields.size)
-        saved.version[field] = "{rng.between(1, 3)}"
-        tab.type(fields[field], saved.version[field])
-        tab.click("Save")
-        if model.find(opened) is some(place) {
-          model[place] = saved
-        } else {
-          last_number += 1
-          model.push(Listed { ..saved, number: last_number })
-        }
+  var rng = random.new(each(1, 2)), model = List<Listed>(), kept_count = 0
+  (tab, other) = (open_with_terms([]), open_with_terms([]))
+  for number in 1..=12 {
+    tab.click("Draw a term")
+    save_as(tab, "1")
+    wait(1s)
+    model.push(Listed { number, version: ["1", "2", "1", "2", "1"] })
+    asked_place = rng.below(model.size)
+    asked = model[asked_place]
+    press_on_term(tab, asked_place, "Delete")
+    for _ in 0..rng.below(4) {
+      if model.is_empty() { break }
+      place = rng.below(model.size)
+      if rng.chance(0.2) {
+        press_on_term(other, place, "Delete")
+        other.click("Delete")
+        _ = model.remove(place)
+      } else {
+        // With so few values, some edits change nothing, or undo the one before.
+        (field, value) = (rng.below(fields.size), "{rng.between(1, 3)}")
+        press_on_term(other, place, "Edit")
+        other.type(fields[field], value)
+        other.click("Save")
+        model[place].version[field] = value
       }
     }
 
-    wait(1s)
-    for index, either in tabs {
-      if doing[index] != :looking { continue }
+    tab.click("Delete")
+    model.retain(listed => listed != asked)
+    is_kept = model.any(listed => listed.number == asked.number)
+    if is_kept { kept_count += 1 }
+    expect tab.texts(role(:alert)).join("") == (if is_kept { changed_elsewhere } else { "" })
+    for either in [tab, other] {
       expect my_titles(either) == model.map(listed => listed.version[0])
     }
   }
 
-  expect kept_count > 0
+  expect 0 < kept_count < 12
 }
 
 test "a term that's damaged or against the rules is left out, and costs no other" {

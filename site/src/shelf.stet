@@ -36,14 +36,19 @@ pub fn save(term: Term, replacing: Kept?) -> Text? {
   if Storage.set(:local, "{key_prefix}{id}", json.encode(term)) { id } else { none }
 }
 
-// Returns false if the browser refuses.
-pub fn delete(kept: Kept) -> Bool {
+pub type Obstacle = changed | browser_refused
+
+// Gives the reason that the term is still there, or none if it's gone, whichever tab deleted it.
+pub fn delete(kept: Kept) -> Obstacle? {
   // All that can go is this term, and only if it has just been found to be this very version.
-  claim before Storage.set(_, key, _) {
-    key == "{key_prefix}{kept.id}"
+  claim before Storage.set(_, removed, _) {
+    removed == "{key_prefix}{kept.id}"
       and last read(kept.id) returned some(found)
       and found == kept.term
   }
 
-  Storage.set(:local, "{key_prefix}{kept.id}", none)
+  key = "{key_prefix}{kept.id}"
+  if Storage.get(:local, key) is none { return none }
+  if read(kept.id) != kept.term { return :changed }
+  if Storage.set(:local, key, none) { none } else { :browser_refused }
 }
