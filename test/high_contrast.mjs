@@ -1,45 +1,71 @@
 #!/usr/bin/env node
 // Compares pictures of the page in a high-contrast theme with its ordinary look, in light and dark.
-// The pictures are left in tmp/screenshots.
+// Nothing may be harder to make out, and just the same things are gold. The pictures are left in
+// tmp/screenshots.
 import { mkdirSync, writeFileSync } from "node:fs";
 import { withTab } from "./support/chromium.mjs";
 
-// Each screen is reached from the one before, by these presses.
-const screens = [
-  ["play", ["Both", "Put a date on Math (Mon 1)"], ".day, .lane text, .route, .swatch, .pips .date"],
-  ["terms", ["Terms"], ".term[aria-current=true] :is(small, .stars svg)"],
-  ["editor", ["Draw a term"], ".day, .route"],
-];
+// Each screen is reached from the one before. A step presses a label, or types in a field.
+const screens = {
+  opening: [],
+  verdict: ["Put a date on Math (Mon 1)", "Pass", "Skip to the verdict"],
+  stars: ["Terms"],
+  help: ["Close", "How to play"],
+  play: ["Close", "Both", "Put a date on Math (Mon 1)"],
+  rehearsal: ["Close Math to Zoo", "Rehearse", "Next", "Next", "Next"],
+  question: ["Watch"],
+  editor: ["Keep playing", "Terms", "Draw a term"],
+  routes: ["Routes", "Save"],
+  my_terms: [["Title", "Mine"], ["Steps", "10"], "Save"],
+  ten_steps: ["Mine5 days, 2 rounds", "Start again"],
+  my_current_term: ["Terms"],
+};
 
 // This is the contrast that WCAG asks of text. Anything that has more to begin with may fall to it.
 const plenty = 4.5;
 
-// The next three run in the page.
-async function press(label) {
+// The next three run in the page. This one waits for a control, and gives its middle.
+async function findControl(label) {
   for (let tries = 0; tries < 200; tries++) {
-    const control = [...document.querySelectorAll("button:enabled, [role=button]")]
-      .findLast(control => (control.ariaLabel ?? control.textContent).trim() === label);
-    if (control) return void control.dispatchEvent(new MouseEvent("click", { bubbles: true }));
     await new Promise(resolve => setTimeout(resolve, 100));
+    const control = [...document.querySelectorAll("button:enabled, [role=button], input, select")].findLast(
+      it => (it.ariaLabel ?? (it.labels?.[0]?.firstChild ?? it).textContent).trim() === label,
+    );
+    if (!control) continue;
+    control.focus();
+    const { x, y, width, height } = control.getBoundingClientRect();
+    return { x: x + width / 2, y: y + height / 2 };
   }
 
-  throw new Error(`There's no "${label}" to press.`);
+  throw new Error(`There's no "${label}" on the page.`);
 }
 
-// Gives a small patch of the window for each mark: a piece of a line with what's beside it, or else
-// the whole of it.
-async function findMarks(selector) {
-  await new Promise(resolve => requestAnimationFrame(() => requestAnimationFrame(resolve)));
-  return [...document.querySelectorAll(selector)].map(mark => {
-    const name = `${mark.localName}.${mark.classList} ${mark.dataset.route ?? mark.textContent}`;
-    if (mark instanceof SVGGeometryElement) {
-      const { x, y } = mark.getPointAtLength(0.2 * mark.getTotalLength()).matrixTransform(mark.getScreenCTM());
-      return { name, patch: [x - 5, y - 5, 10, 10] };
+// Gives a patch of the window for every text, every shape, and every box that's nothing but a color.
+// A shape's is a piece of its line, with what's beside it. A disabled control is meant to be faint.
+async function findMarks() {
+  do await new Promise(resolve => setTimeout(resolve, 100)); while (document.querySelector(".thinking"));
+  const marks = [], top = [...document.querySelectorAll("dialog[open]")].at(-1) ?? document.body;
+  const around = ({ x, y, width, height }) => [x - 1, y - 1, width + 2, height + 2];
+  for (const element of top.querySelectorAll("*")) {
+    if (!element.checkVisibility({ visibilityProperty: true }) || element.closest(":disabled")) continue;
+    const name = [element.localName, ...element.classList].join(".");
+    if (element instanceof SVGGeometryElement) {
+      const { x, y } =
+        element.getPointAtLength(0.2 * element.getTotalLength()).matrixTransform(element.getScreenCTM());
+      marks.push({ name: `${name} ${element.dataset.route ?? ""}`, patch: [x - 5, y - 5, 10, 10] });
+    } else if (element.localName === "i" && !element.textContent) {
+      marks.push({ name, patch: around(element.getBoundingClientRect()) });
     }
 
-    const { x, y, width, height } = mark.getBoundingClientRect();
-    return { name, patch: [x - 1, y - 1, width + 2, height + 2] };
-  });
+    for (const node of element.childNodes) {
+      if (!(node instanceof Text) || !node.data.trim()) continue;
+      const range = new Range();
+      range.selectNode(node);
+      marks.push({ name: `${name} ${node.data}`, patch: around(range.getBoundingClientRect()) });
+    }
+  }
+
+  return marks;
 }
 
 // Gives each patch's contrast, from its lightest to its darkest, and whether it has any gold.
@@ -63,12 +89,27 @@ async function measure(picture, marks) {
   });
 }
 
-async function look(tab, screen, selector, scheme, forced) {
+async function take(tab, step) {
+  const [label, typed] = [step].flat(), middle = await tab.run(findControl, label);
+  if (typed) {
+    for (const text of typed) await tab.send("Input.dispatchKeyEvent", { type: "char", text });
+    return;
+  }
+
+  for (const type of ["mousePressed", "mouseReleased"]) {
+    await tab.send("Input.dispatchMouseEvent", { type, ...middle, button: "left", clickCount: 1 });
+  }
+
+  // A resting pointer would preview a move, or bring up a tip.
+  await tab.send("Input.dispatchMouseEvent", { type: "mouseMoved", x: 0, y: 0 });
+}
+
+async function look(tab, screen, scheme, forced) {
   const features = { "prefers-color-scheme": scheme, "forced-colors": forced, "prefers-reduced-motion": "reduce" };
   await tab.send("Emulation.setEmulatedMedia", {
     features: Object.entries(features).map(([name, value]) => ({ name, value })),
   });
-  const marks = await tab.run(findMarks, selector);
+  const marks = await tab.run(findMarks);
   const { data } = await tab.send("Page.captureScreenshot");
   writeFileSync(`tmp/screenshots/${screen}-${scheme}-${forced}.png`, data, "base64");
   return tab.run(measure, data, marks);
@@ -81,12 +122,12 @@ function complain(problem) {
 
 mkdirSync("tmp/screenshots", { recursive: true });
 await withTab(async tab => {
-  await tab.send("Emulation.setDeviceMetricsOverride", { width: 1280, height: 900, deviceScaleFactor: 1, mobile: false });
-  for (const [screen, presses, selector] of screens) {
-    for (const label of presses) await tab.run(press, label);
+  await tab.send("Emulation.setDeviceMetricsOverride", { width: 1280, height: 1200, deviceScaleFactor: 1, mobile: false });
+  for (const [screen, steps] of Object.entries(screens)) {
+    for (const step of steps) await take(tab, step);
     for (const scheme of ["light", "dark"]) {
-      const usual = await look(tab, screen, selector, scheme, "none");
-      const forced = await look(tab, screen, selector, scheme, "active");
+      const usual = await look(tab, screen, scheme, "none");
+      const forced = await look(tab, screen, scheme, "active");
       if (usual.length === 0 || usual.length !== forced.length) throw new Error(`${screen}: marks are missing`);
       for (const [index, was] of usual.entries()) {
         const now = forced[index], place = `${screen}, ${scheme}: ${was.name}`;

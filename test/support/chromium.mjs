@@ -62,7 +62,7 @@ export async function withTab(use) {
       const expression = `(${action})(...${JSON.stringify(args)})`;
       const { result, exceptionDetails } =
         await send("Runtime.evaluate", { expression, awaitPromise: true, returnByValue: true });
-      if (exceptionDetails) throw new Error(result.description);
+      if (exceptionDetails) throw new Error(exceptionDetails.text);
       return result.value;
     }
 
