@@ -55,6 +55,10 @@ From the owner, these must always hold too:
 - The desk suggests only kinds of move that can be made, in its advice and when it refuses a date. It says so when only Pass is left.
 - A win against the page in one of the six terms earns one to three stars, even with hints and take-backs, unless the game has changed hands. The browser keeps the stars.
 
+### The look
+
+- In a high-contrast theme, light or dark, the board keeps its own colors, and so do the notebook's key, the scoreboard's dates and steps, and the gold on survivors, results and stars. The rest follows the theme. The current term in Terms has a thick border.
+
 ### Keeping a game
 
 - A reload or a later visit brings back the game that was on the board: its calendar, a pop quiz's too, with its side, opponent, steps and moves. Take back goes as far as it did before. If it's the page's turn, the page moves.
@@ -150,6 +154,7 @@ These hold for every calendar and every game, whenever the code gives an answer.
 - That saving a term in one tab loses none of another's, and what Delete says. While Delete asks, another tab edits and deletes at random, beside a plain list.
 - Which reason is given for a refusal.
 - All that the page draws, words and does: the cards as they're drawn, the lines, the scoreboard, the notebook with up to ten steps, the animation, the handlers and saving.
+- That a high-contrast theme makes nothing harder to see. A script compares each text, shape and colored box with its ordinary look, on twelve screens, in Chromium's emulated light and dark themes.
 - That a double click on a move does just what one click does.
 - That each control tells the keyboard what it tells the pointer, and that a tip goes away as soon as it's no longer true.
 - The layout, in several sizes of window: a preview moves nothing, the desk hides neither the move that has the focus nor the first date that a step rules out, the whole of a hint's ring comes into sight, and no two pairs of scissors overlap. On a phone, the editor and the scoreboard fit a term of ten dates and 13 steps, and the three answers show whole.
@@ -165,7 +170,7 @@ Some rules are checked at run time, and panic if they're broken: that a term's s
 
 ## The code
 
-It's all in site/src.
+It's all in site/src, apart from the script for high contrast, in test/. That drives Chromium itself, since a page test can't force colors.
 
 | Files | What they have |
 |-|-|

@@ -154,6 +154,10 @@ main { display: grid; grid-template-columns: minmax(0, 1fr) 21rem; gap: 1.125rem
   .desk { position: static }
 }
 
+/* A high-contrast theme takes backgrounds away, but leaves the chalk as it is. So whatever speaks
+   by its color keeps its own, here and in the other sheets. */
+.blackboard, .result { forced-color-adjust: none }
+
 @media (prefers-reduced-motion: reduce) {
   *, ::before, ::after { animation: none !important; transition: none !important; scroll-behavior: auto !important }
 }

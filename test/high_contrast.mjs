@@ -49,12 +49,14 @@ async function findMarks() {
   for (const element of top.querySelectorAll("*")) {
     if (!element.checkVisibility({ visibilityProperty: true }) || element.closest(":disabled")) continue;
     const name = [element.localName, ...element.classList].join(".");
-    if (element instanceof SVGGeometryElement) {
+
+    // A portrait's backdrop has no line to see, since the round frame cuts it off.
+    if (element.matches(".portrait > rect") || element.localName === "i" && !element.textContent) {
+      marks.push({ name, patch: around(element.getBoundingClientRect()) });
+    } else if (element instanceof SVGGeometryElement) {
       const { x, y } =
         element.getPointAtLength(0.2 * element.getTotalLength()).matrixTransform(element.getScreenCTM());
       marks.push({ name: `${name} ${element.dataset.route ?? ""}`, patch: [x - 5, y - 5, 10, 10] });
-    } else if (element.localName === "i" && !element.textContent) {
-      marks.push({ name, patch: around(element.getBoundingClientRect()) });
     }
 
     for (const node of element.childNodes) {

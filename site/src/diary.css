@@ -10,3 +10,8 @@ li { margin: 0 }
 .safe { background: var(--gold); border-color: #b9860b }
 .stop { background: var(--slate) }
 .run { background: linear-gradient(var(--slate) 6px, var(--chalk) 0 11px, var(--slate) 0) }
+
+/* The marks match the board in any theme, and slate needs an edge on black. */
+@media (forced-colors: active) {
+  .swatch { forced-color-adjust: none; outline: 1px solid CanvasText }
+}

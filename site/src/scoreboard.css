@@ -13,7 +13,7 @@ small { color: var(--muted-foreground); font-size: 0.8125rem }
 .tally { display: grid; grid-template-columns: minmax(0, 8.5rem) 9.5rem; align-items: center; gap: 3px 0.75rem }
 .round { grid-column: 1 / -1; text-align: center; font-weight: 700; letter-spacing: 0.08em; text-transform: uppercase }
 .pips { display: flex; justify-content: end; gap: 3px; height: 22px }
-.pips i { width: min(22px, (100% + 3px) / var(--pips) - 3px); animation: arrive 0.3s }
+.pips i { width: min(22px, (100% + 3px) / var(--pips) - 3px); animation: arrive 0.3s; forced-color-adjust: none }
 .date { background: var(--paper); border: 1.5px solid #8a8372; border-radius: 4px; transition: background 0.3s }
 .date.safe { background: var(--gold); border-color: #b9860b }
 .step { color: white; background: #c5392a; border-radius: 50%; font: 700 13px / 22px var(--font-sans); text-align: center }

@@ -16,3 +16,8 @@ h2 { margin: 0; font-size: 1.5rem }
 .stars { display: flex; color: var(--muted-foreground) }
 .stars .earned { color: #b9860b; fill: var(--gold) }
 .new-terms button { flex: auto }
+
+/* The look would fill the current term with the theme's highlight, on which a star may not show. */
+@media (forced-colors: active) {
+  .term[aria-current=true] { forced-color-adjust: auto; padding: calc(0.5rem - 4px); color: ButtonText; background: ButtonFace; border: 6px solid Highlight }
+}

@@ -47,9 +47,10 @@ function connect(browser) {
 // Calls `use` with a tab that's open on the site, and then closes the browser and the server.
 export async function withTab(use) {
   const profile = mkdtempSync(join(tmpdir(), "exam-"));
+  const flags = ["--headless", "--remote-debugging-pipe", `--user-data-dir=${profile}`];
 
-  // It loads nothing but this site, and its sandbox can't start in a container.
-  const flags = ["--headless", "--no-sandbox", "--remote-debugging-pipe", `--user-data-dir=${profile}`];
+  // Root can't have Chromium's sandbox, and anyone else turns it off as they do for stet.
+  if (process.getuid() === 0 || process.env.STET_NO_BROWSER_SANDBOX === "1") flags.push("--no-sandbox");
   const browser = spawn(findChromium(), flags, { stdio: ["ignore", "ignore", "ignore", "pipe", "pipe"] });
   const closed = once(browser, "close"), command = connect(browser), server = await serve(process.env.SITE);
   try {
