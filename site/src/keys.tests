@@ -1,5 +1,5 @@
-import test_tabs { BrowserTab, css, open_tab, role, wait }
-import ./page_helpers { click_each }
+import test_tabs { BrowserTab, becomes_true, css, open_tab, role, wait }
+import ./page_helpers { caption, click_each }
 
 with test_tabs
 
@@ -26,4 +26,38 @@ test "whatever the pointer finds out from a control, the keyboard does too" {
     tab.hover(control)
     expect (control, all_that_shows(tab)) == (control, by_keyboard)
   }
+}
+
+test "on the Opponent menu, left and right do what Previous and Next do, and down still chooses" {
+  set_time_limit(120s)
+  (tab, clicked) = (open_tab("/"), open_tab("/", browser: "another"))
+  for either in [tab, clicked] {
+    either.click("Watch")
+    either.type("Opponent", "sleepy")
+  }
+
+  expect becomes_true(10s, () => [tab, clicked].all(either => either.is_visible("Next")))
+  game = tab.stored(:local, "exam-nobody-expects-game")
+  for key in "right right left right right right right right right right right left".words() {
+    tab.press(key)
+    button = if key == "left" { "Previous" } else { "Next" }
+    if clicked.is_enabled(button) { clicked.click(button) }
+    expect tab.value("Opponent") == "sleepy" and caption(tab) == caption(clicked)
+  }
+
+  expect tab.is_focused("Opponent") and tab.stored(:local, "exam-nobody-expects-game") == game
+  tab.press("down")
+  expect tab.value("Opponent") == "sharp" and caption(tab) == ["The teacher is thinking…"]
+}
+
+test "the right arrow on the Opponent menu steps through a rehearsal, and asks once that's over" {
+  tab = open_tab("/")
+  tab.click("Put a date on Math (Mon 1)")
+  wait(2s)
+  tab.click("Rehearse")
+  tab.press_in("Opponent", "right")
+  expect not tab.is_visible("Start a new game?") and caption(tab)[0] == "Rehearsal: Step 1 of 2"
+  tab.click("Back to the game")
+  tab.press_in("Opponent", "right")
+  expect tab.is_visible("Start a new game?")
 }
