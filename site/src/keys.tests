@@ -1,5 +1,5 @@
 import test_tabs { BrowserTab, becomes_true, css, open_tab, role, wait }
-import ./page_helpers { caption, click_each }
+import ./page_helpers { caption, cards, click_each, settings }
 
 with test_tabs
 
@@ -60,4 +60,53 @@ test "the right arrow on the Opponent menu steps through a rehearsal, and asks o
   tab.click("Back to the game")
   tab.press_in("Opponent", "right")
   expect tab.is_visible("Start a new game?")
+}
+
+// This is all that a key could change: the page, with any dialog, and what's saved.
+fn whole_state(tab: BrowserTab) -> List<Text> {
+  tab.texts(css("main, dialog, [aria-pressed=true]"))
+    + [tab.value("Opponent"), tab.name_of(css(":focus"))]
+    + tab.stored_keys(:local).map(key => tab.stored(:local, key) else "")
+}
+
+test "wherever the focus is in an argument or a rehearsal, left and right step, and that's all" {
+  set_time_limit(120s)
+  tab = open_tab("/")
+  for label in each(["Rehearse"][..], ["Pass", "Rehearse"][..], ["Pass", "Pass"][..]) {
+    tab.click(label)
+    wait(1500ms)
+  }
+
+  tab.click("Next")
+  tab.focus("Teacher")
+  var stops = List<Text>()
+  while not stops.any(stop => stop.starts_with("Physics")) {
+    (control, before) = (tab.name_of(css(":focus")), whole_state(tab))
+    stops.push(control)
+    tab.press("right")
+    after = whole_state(tab)
+    tab.press("left")
+    expect (control, whole_state(tab)) == (control, before)
+
+    // A click on a button takes the focus, and this doesn't.
+    tab.fire_event("Next", "click")
+    expect (control, whole_state(tab)) == (control, after) and after != before
+    tab.fire_event("Previous", "click")
+    tab.press("tab")
+  }
+
+  expect stops.has("Opponent") and stops.size >= 12
+}
+
+test "a dialog and the editor keep left and right, though an argument is open behind them" {
+  tab = open_tab("/")
+  click_each(tab, ["Rehearse", "Next", "How to play"])
+  tab.press_in("Steps of reasoning", "right")
+  expect tab.value("Steps of reasoning") == "3"
+  click_each(tab, ["Close", "Terms", "Draw a term"])
+  tab.press_in("Steps", "right")
+  tab.press_in("Rounds", "left")
+  expect settings(tab) == "1 1 3 1"
+  click_each(tab, ["Close", "Leave"])
+  expect cards(tab, "accused") == ["Physics"]
 }
