@@ -52,6 +52,7 @@ From the owner, these must always hold too:
 - A double click makes one move at most. Two separate clicks on Pass pass twice. Take back isn't a move, so each click on it counts.
 - When a hint arrives, the page scrolls to show the whole of its ring. In a window under about 300 pixels high or 280 wide, the desk scrolls with the page, to leave room.
 - The desk says "Rehearsal" throughout one.
+- During an argument or a rehearsal, the left and right arrows step through it and do nothing else, even when the closed Opponent menu has the focus. Up and down still work the menu, and dialogs and the editor keep their own keys.
 - The desk suggests only kinds of move that can be made, in its advice and when it refuses a date. It says so when only Pass is left.
 - A win against the page in one of the six terms earns one to three stars, even with hints and take-backs, unless the game has changed hands. The browser keeps the stars.
 
@@ -156,6 +157,7 @@ These hold for every calendar and every game, whenever the code gives an answer.
 - All that the page draws, words and does: the cards as they're drawn, the lines, the scoreboard, the notebook with up to ten steps, the animation, the handlers and saving.
 - That a high-contrast theme makes nothing harder to see. A script compares each text, shape and colored box with its ordinary look, on twelve screens, in Chromium's emulated light and dark themes.
 - That a double click on a move does just what one click does.
+- That left and right step through an argument, and change nothing else, from each control that Tab reaches.
 - That each control tells the keyboard what it tells the pointer, and that a tip goes away as soon as it's no longer true.
 - The layout, in several sizes of window: a preview moves nothing, the desk hides neither the move that has the focus nor the first date that a step rules out, the whole of a hint's ring comes into sight, and no two pairs of scissors overlap. On a phone, the editor and the scoreboard fit a term of ten dates and 13 steps, and the three answers show whole.
 

@@ -56,7 +56,7 @@ test "the right arrow on the Opponent menu steps through a rehearsal, and asks o
   wait(2s)
   tab.click("Rehearse")
   tab.press_in("Opponent", "right")
-  expect not tab.is_visible("Start a new game?") and caption(tab)[0] == "Rehearsal: Step 1 of 2"
+  expect not tab.is_visible("Start a new game?") and caption(tab)[0] == "Rehearsal: Step 1 of 3"
   tab.click("Back to the game")
   tab.press_in("Opponent", "right")
   expect tab.is_visible("Start a new game?")
