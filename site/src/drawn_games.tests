@@ -43,7 +43,7 @@ test "a game with no rounds says if it isn't saved, and isn't argued again while
   tab = save_the_classic()
   tab.set_storage_full(true)
   play_mine(tab, "The Classic")
-  expect tab.has_text(css(".notebook"), "This game couldn't be saved")
+  expect tab.count(css(".notebook p"), showing: "This game couldn't be saved") == 1
   tab.set_storage_full(false)
   click_each(tab, ["Terms", "Pop quiz: make up a new calendar"])
   expect caption(tab) == ["Drawing up a calendar…"]

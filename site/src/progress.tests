@@ -190,13 +190,68 @@ test "while a game can't be saved, the notebook says so, and nothing covers the 
   tab.set_storage_full(true)
   tab.click("Put a date on Poetry (Thu 4)")
   wait(2s)
-  expect tab.texts(role(:alert)) == ["This game couldn't be saved, so a reload would lose it."]
+  expect tab.texts(role(:alert)) == [unsaved]
   expect moves(tab).size == 2 and count_stars(tab) == 2
   tab.set_storage_full(false)
   tab.click("Pass")
   expect tab.texts(role(:alert)).is_empty()
   tab.reload()
   expect moves(tab).size == 3
+}
+
+const unsaved = "This game couldn't be saved, so a reload would lose it."
+
+fn count_warnings(tab: BrowserTab) -> Int {
+  tab.count(css(".notebook [role=alert]", text: unsaved))
+}
+
+test "if the last move can't be saved, the notebook says so all through the argument" {
+  tab = open_for_two()
+  click_each(tab, ["Put a date on Math (Mon 1)", "Buy a step", "Pass"])
+  tab.set_storage_full(true)
+  tab.click("Pass")
+  expect caption(tab)[0] == "The class makes its case"
+  always(() => count_warnings(tab) == 1, () => wait(20s))
+  expect tab.texts(css(".result")) == ["The teacher wins"]
+  tab.set_storage_full(false)
+  tab.click("Take back")
+  expect count_warnings(tab) == 0
+  tab.reload()
+  expect moves(tab).size == 3
+}
+
+test "the warning that a game isn't saved shows before, during and after a rehearsal" {
+  tab = open_for_two()
+  tab.set_storage_full(true)
+  for label in [
+    "Put a date on Math (Mon 1)",
+    "Rehearse",
+    "Skip to the verdict",
+    "Back to the game",
+  ] {
+    tab.click(label)
+    expect count_warnings(tab) == 1
+  }
+}
+
+test "at a verdict that overflows the notebook, the warning shows with the newest reason" {
+  set_time_limit(120s)
+  tab = open_for_two()
+  (width, height) = each((1100, 600), (1280, 800))
+  tab.set_reduced_motion(true)
+  tab.resize(width, height)
+  choose_term(tab, "Finals Fortnight")
+  tab.set_storage_full(true)
+  for _ in 0..8 { tab.press_in("Pass", "enter") }
+
+  tab.click("Skip to the verdict")
+  wait(1s)
+  notebook = tab.bounding_box(css(".notebook"))
+  expect tab.bounding_box(css(".notebook h2")).y < notebook.y
+  for part in ["[role=alert]", ".survivors li:last-child"] {
+    box = tab.bounding_box(css(".notebook {part}"))
+    expect max(notebook.y, 0.0) <= box.y and box.y + box.height <= notebook.y + notebook.height
+  }
 }
 
 test "a reload just before the page's last move doesn't cost the star" {
