@@ -254,6 +254,48 @@ test "at a verdict that overflows the notebook, the warning shows with the newes
   }
 }
 
+// The other browser's storage is never full, so what it holds is the game on the board.
+test "whatever the page is showing, the notebook warns just when the game on the board isn't saved" {
+  set_time_limit(120s)
+  var rng = random.new(each(1, 2, 3)), warned_while_arguing = 0
+  (tab, steady) = (open_tab("/"), open_tab("/", browser: "steady"))
+  for either in [tab, steady] { click_each(either, ["Both", "Pass"]) }
+
+  controls = [
+    "Pass", "Buy a step", "Take back", "Hint", "Rehearse", "Next", "Skip to the verdict",
+    "Back to the game", "Play again", "Teacher", "Both", "Watch", "Carry on from here",
+    "Start again",
+  ]
+  for _ in 0..50 {
+    if rng.chance(0.3) { tab.set_storage_full(rng.chance(0.6)) }
+    within = if tab.is_visible("Start a new game?") { "dialog" } else { ".school" }
+    offered = controls.filter(label => {
+      tab.count(css("{within} button:enabled", text: label)) == 1
+        or within != "dialog" and tab.count(css("button:enabled[aria-label='{label}']")) == 1
+    })
+
+    control = offered[rng.below(offered.size)]
+    for either in [tab, steady] { either.click(control) }
+
+    wait(1500ms)
+    is_lost = tab.stored(:local, game_key) != steady.stored(:local, game_key)
+    expect (control, count_warnings(tab)) == (control, if is_lost { 1 } else { 0 })
+    if is_lost and tab.is_visible("Previous") { warned_while_arguing += 1 }
+  }
+
+  expect warned_while_arguing > 0
+}
+
+test "another tab's save doesn't take the warning from a game that's still unsaved" {
+  (tab, other) = (open_for_two(), open_tab("/"))
+  tab.set_storage_full(true)
+  tab.click("Put a date on Math (Mon 1)")
+  tab.set_storage_full(false)
+  other.click("Pass")
+  wait(1s)
+  expect count_warnings(tab) == 1 and count_warnings(other) == 0
+}
+
 test "a reload just before the page's last move doesn't cost the star" {
   tab = open_tab("/")
   tab.click("Put a date on Math (Mon 1)")
