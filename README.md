@@ -40,6 +40,7 @@ From the owner, these must always hold too:
 11. Carrying on changes who plays, and nothing about the position.
 12. A game that has changed hands never earns a star.
 13. Deleting a term removes only the version that you were asked about.
+14. Whenever the game on the board couldn't be saved, the notebook says so.
 
 ### Play
 
@@ -66,7 +67,7 @@ From the owner, these must always hold too:
 - A finished game comes back at its verdict. A preview, a hint or a rehearsal doesn't come back.
 - Two open tabs each go on with their own game. The one that comes back, in any tab, is the one changed last. Opening a tab isn't a change, but a move of the page's is.
 - A saved game is dropped if it can't be read, if the rules refuse one of its moves, or if its term isn't one of the six, just as it is today, a pop quiz, or one that the editor could save. The page then starts afresh with your latest choices, and keeps the stars.
-- If the browser won't save the game, play goes on, and the notebook says so.
+- If the browser won't save the game, play goes on. A warning stays at the top of the notebook, whatever that shows and however it's scrolled, until a later change is saved.
 - Choosing another side or opponent, any term or a pop quiz starts a new game. Once a person has moved, and until the game is over, it first asks "Start a new game?". "Keep playing" or Escape leaves everything as it was, and the page doesn't move while it waits for the answer. A move that's been taken back doesn't count.
 
 ### Changing hands
@@ -148,6 +149,7 @@ These hold for every calendar and every game, whenever the code gives an answer.
 - That the argument on the page is always about the game on the board, and that a finished game always has one. These are two `tested claim`s in play.stet, which the page tests check after every event.
 - That the page hands the game on the board to the opponent, to Hint and to the cards. Whole games are played on the page beside the proved rules, comparing the buttons on offer, the page's moves, the hints, the notebook and the winner.
 - That each change to the game is saved and comes back. Games are played with a reload after every step beside a page that's never reloaded, and in two tabs at once. Damaged and unlawful games are dropped, and the stars stay.
+- Rule 14. Random presses are made while storage fills and empties, beside a browser whose storage is never full.
 - That every choice asks when a game is at stake, and that declining changes neither the page nor what comes back.
 - That only another side or opponent offers to carry on, that carrying on ends a hint, a preview or a rehearsal, and that the notebook says when a game earns no star.
 - That each of the six terms can be won from either side against best play, and that a term's sketch is read as the right calendar.

@@ -122,6 +122,19 @@ main { display: grid; grid-template-columns: minmax(0, 1fr) 21rem; gap: 1.125rem
 .notebook :is(h2, h3, p) { margin: 0; line-height: 22px }
 .notebook header { margin-bottom: 22px }
 .notebook footer p { margin-top: 22px }
+
+/* The warning stays at the top as the notebook scrolls, and a reason with the focus has to clear it. */
+.notebook:has(.unsaved) { scroll-padding-top: 88px }
+.notebook .unsaved {
+  position: sticky;
+  top: -11px;
+  z-index: 1;
+  margin: -11px -1rem 11px -2.25rem;
+  padding: 11px 1rem 9px 2.25rem;
+  background: #fde3dc;
+  border-bottom: 2px solid var(--red);
+}
+
 .notebook h2 { font-size: 1.25rem; white-space: pre-wrap }
 
 /* A drawn term's title may be one long word. */

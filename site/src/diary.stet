@@ -15,9 +15,6 @@ pub view Heading() {
     </i>
   </p>
   <StarNote/>
-  if play.is_unsaved {
-    <p role="alert"><b>"This game couldn't be saved, so a reload would lose it."</b></p>
-  }
 }
 
 // Only the six terms have a star to lose.

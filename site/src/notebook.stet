@@ -15,6 +15,12 @@ pub view Notebook() {
   }
 
   <section id="notebook" class="notebook" aria-label="Notebook" tabindex="0">
+    if play.is_unsaved {
+      <p class="unsaved" role="alert">
+        <b>"This game couldn't be saved, so a reload would lose it."</b>
+      </p>
+    }
+
     // A term with no rounds has no diary to give its title.
     if play.setup.term.rounds == 0 { <header><Heading/></header> }
     if playback.current is some(showing) {

@@ -246,10 +246,11 @@ test "at a verdict that overflows the notebook, the warning shows with the newes
 
   tab.click("Skip to the verdict")
   wait(1s)
-  notebook = tab.bounding_box(css(".notebook"))
-  expect tab.bounding_box(css(".notebook h2")).y < notebook.y
-  for part in ["[role=alert]", ".survivors li:last-child"] {
-    box = tab.bounding_box(css(".notebook {part}"))
+  (notebook, warning) = (tab.bounding_box(css(".notebook")), tab.bounding_box(css(".unsaved")))
+
+  // The notebook has scrolled, and has taken its heading under the warning.
+  expect tab.bounding_box(css(".notebook h2")).y < warning.y + warning.height
+  for box in [warning, tab.bounding_box(css(".survivors li:last-child"))] {
     expect max(notebook.y, 0.0) <= box.y and box.y + box.height <= notebook.y + notebook.height
   }
 }
