@@ -390,3 +390,31 @@ test "the players who took over are the latest choices, and the stars stay" {
   expect tab.value("Opponent") == "sleepy" and tab.attribute("Both", "aria-pressed") == "true"
   expect moves(tab).is_empty() and count_stars(tab) == 2
 }
+
+const record_key = "exam-nobody-expects"
+
+// Reads each term's stars as the teacher and then as the class. Terms has to be open.
+fn stars_shown(tab: BrowserTab) -> List<Int> {
+  List.filled_by(2 * terms.all.size, index => {
+    row = ".terms > :nth-child({index / 2 + 1}) .record:nth-of-type({index % 2 + 1})"
+    tab.count(css("{row} .earned"))
+  })
+}
+
+test "a damaged side and a damaged win cost the other win nothing, even after the next save" {
+  tab = open_tab("/")
+  date_math(tab)
+  pass_and_win(tab)
+  saved = tab.stored(:local, record_key) else panic("the win was saved")
+  damaged = saved
+    .replace(`"seat":"teacher"`, `"seat":"x"`)
+    .replace(`}]`, `},{"term":"Permission Slips","side":"teacher","skill":"x"}]`)
+  expect damaged.split_text(`"x"`).list().size == 3
+  tab.store(:local, record_key, damaged)
+  for _ in 0..2 {
+    tab.reload()
+    tab.click("Terms")
+    expect stars_shown(tab) == [2, 0, 0, 0, 0, 0, 0, 0, 0, 0, 0, 0]
+    tab.click(css(".term", showing: "Permission Slips"))
+  }
+}
