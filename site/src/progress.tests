@@ -13,6 +13,7 @@ import ./wording
 
 with test_tabs
 
+const record_key = "exam-nobody-expects"
 const game_key = "exam-nobody-expects-game"
 
 test "a reload brings back both moves, and the page replies once even if it hadn't yet" {
@@ -144,7 +145,7 @@ const quiz = `{"setup":{"term":{"title":"Pop Quiz","moral":"Nobody has seen this
 
 fn open_with(game: Str?) -> BrowserTab {
   tab = open_blank_tab()
-  tab.store(:local, "exam-nobody-expects", two_stars)
+  tab.store(:local, record_key, two_stars)
   tab.store(:local, game_key, game)
   tab.visit("/")
   tab
@@ -391,8 +392,6 @@ test "the players who took over are the latest choices, and the stars stay" {
   expect moves(tab).is_empty() and count_stars(tab) == 2
 }
 
-const record_key = "exam-nobody-expects"
-
 // Reads each term's stars as the teacher and then as the class. Terms has to be open.
 fn stars_shown(tab: BrowserTab) -> List<Int> {
   List.filled_by(2 * terms.all.size, index => {
@@ -417,4 +416,80 @@ test "a damaged side and a damaged win cost the other win nothing, even after th
     expect stars_shown(tab) == [2, 0, 0, 0, 0, 0, 0, 0, 0, 0, 0, 0]
     tab.click(css(".term", showing: "Permission Slips"))
   }
+}
+
+// Each of these is JSON, but not a term's title, a side, an opponent, a win or a list of wins.
+const junk: List<Text> = [
+  `"x"`,
+  `""`,
+  "7",
+  "1e999",
+  "null",
+  "true",
+  "[]",
+  "[7]",
+  `{}`,
+  `"\ud800"`,
+  `{"a":1,"a":2}`,
+  "[".repeat(300) + "]".repeat(300),
+]
+
+// Writes an object with these names and JSON values. One may be left out, or replaced by junk.
+fn write_object(edit rng: random.Rng, members: [(Str, Text)], damaged: Str) -> Text {
+  var written = List<Text>()
+  for (name, value) in members {
+    if name != damaged {
+      written.push("\"{name}\":{value}")
+    } else if rng.chance(0.9) {
+      written.push("\"{name}\":{junk[rng.below(junk.size)]}")
+    }
+  }
+
+  "\{{written.join(",")}}"
+}
+
+test "whichever parts of the record are damaged, each of the others counts just as it did" {
+  set_time_limit(120s)
+  var rng = random.new(each(1, 2))
+  tab = open_tab("/")
+  for _ in 0..25 {
+    var wins = List<Text>(), stars = List.filled(2 * terms.all.size, 0)
+    for _ in 0..rng.below(8) {
+      (row, skill) = (rng.below(stars.size), Skill.all[rng.below(3)])
+      damaged = ["", "", "", "", "term", "side", "skill"][rng.below(7)]
+      win = [
+        ("term", json.quote(terms.all[row / 2].title)),
+        ("side", json.quote(Side.all[row % 2].name)),
+        ("skill", json.quote(skill.name)),
+      ]
+      wins.push(write_object(edit rng, win, damaged))
+      if damaged == "" { stars[row] = max(stars[row], skill.stars) }
+      if rng.chance(0.2) { wins.push(junk[rng.below(junk.size)]) }
+    }
+
+    damaged = ["", "wins", "term", "seat", "skill"][rng.below(5)]
+    record = [
+      ("wins", "[{wins.join(",")}]"),
+      ("term", json.quote("Permission Slips")),
+      ("seat", json.quote("both")),
+      ("skill", json.quote("sleepy")),
+    ]
+    tab.store(:local, record_key, write_object(edit rng, record, damaged))
+    tab.reload()
+    expect tab.texts(css(".notebook h2, [aria-pressed=true]")) + [tab.value("Opponent")] == [
+      if damaged == "seat" { "Teacher" } else { "Both" },
+      if damaged == "term" { "The First Week" } else { "Permission Slips" },
+      if damaged == "skill" { "sharp" } else { "sleepy" },
+    ]
+    tab.click("Terms")
+    expect stars_shown(tab) == stars.map(count => if damaged == "wins" { 0 } else { count })
+  }
+}
+
+test "a record that isn't a JSON object isn't guessed at, and the page opens as on a first visit" {
+  tab = open_blank_tab()
+  whole = two_stars.replace(`"seat":"teacher"`, `"seat":"both"`)
+  tab.store(:local, record_key, each("", "null", "[{whole}]", whole[..100], whole + "x"))
+  tab.visit("/")
+  expect tab.attribute("Teacher", "aria-pressed") == "true" and count_stars(tab) == 0
 }
