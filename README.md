@@ -41,6 +41,7 @@ From the owner, these must always hold too:
 12. A game that has changed hands never earns a star.
 13. Deleting a term removes only the version that you were asked about.
 14. Whenever the game on the board couldn't be saved, the notebook says so.
+15. Damage to a saved choice, or to one win, costs no other win its stars.
 
 ### Play
 
@@ -67,6 +68,8 @@ From the owner, these must always hold too:
 - A finished game comes back at its verdict. A preview, a hint or a rehearsal doesn't come back.
 - Two open tabs each go on with their own game. The one that comes back, in any tab, is the one changed last. Opening a tab isn't a change, but a move of the page's is.
 - A saved game is dropped if it can't be read, if the rules refuse one of its moves, or if its term isn't one of the six, just as it is today, a pop quiz, or one that the editor could save. The page then starts afresh with your latest choices, and keeps the stars.
+- The wins and the latest term, side and opponent are saved together, in one record. Each win in it that can be read keeps its stars, and a choice that can't be read is as on a first visit.
+- If that whole record is unreadable, as when it's cut short or is no longer a JSON object, the page doesn't guess at it. It opens with no stars, and with a first visit's choices. The stars are lost too if the wins are no longer a list.
 - If the browser won't save the game, play goes on. A warning stays at the top of the notebook, whatever that shows and however it's scrolled, until a later change is saved.
 - Choosing another side or opponent, any term or a pop quiz starts a new game. Once a person has moved, and until the game is over, it first asks "Start a new game?". "Keep playing" or Escape leaves everything as it was, and the page doesn't move while it waits for the answer. A move that's been taken back doesn't count.
 
@@ -135,7 +138,7 @@ These hold for every calendar and every game, whenever the code gives an answer.
 - **When to ask.** A game counts as worth asking about just when it's unfinished and a person's move stands, whoever plays that side now.
 - **Rule 11.** Carrying on sets the chosen side and opponent, and keeps the term, the moves and the class's starting steps. It doesn't change whether a new game has to ask, or stop the game from coming back.
 - **Rule 12.** Carrying on marks the game as having changed hands, and a marked game earns no star. No move, take-back, save or further change of hands removes the mark. A copy of the game that's already open in another tab isn't marked.
-- **The stars.** A win is recorded just when a person beats the page on one of the six terms, in a game that hasn't changed hands. So a drawn term earns none (rule 10). Recording a win loses no other, and a term's stars on a side are those of the hardest opponent beaten there.
+- **The stars.** A win is recorded just when a person beats the page on one of the six terms, in a game that hasn't changed hands. So a drawn term earns none (rule 10). Recording a win loses no other, and a term's stars on a side are those of the hardest opponent beaten there. A record of wins and choices that's undamaged reads back just as it was saved. Reading a damaged one is only tested.
 
 ### Drawing
 
@@ -150,6 +153,7 @@ These hold for every calendar and every game, whenever the code gives an answer.
 - That the page hands the game on the board to the opponent, to Hint and to the cards. Whole games are played on the page beside the proved rules, comparing the buttons on offer, the page's moves, the hints, the notebook and the winner.
 - That each change to the game is saved and comes back. Games are played with a reload after every step beside a page that's never reloaded, and in two tabs at once. Damaged and unlawful games are dropped, and the stars stay.
 - Rule 14. Random presses are made while storage fills and empties, beside a browser whose storage is never full.
+- Rule 15. Random records have any of their wins and choices left out or replaced by junk, and the page has to show all the rest.
 - That every choice asks when a game is at stake, and that declining changes neither the page nor what comes back.
 - That only another side or opponent offers to carry on, that carrying on ends a hint, a preview or a rehearsal, and that the notebook says when a game earns no star.
 - That each of the six terms can be won from either side against best play, and that a term's sketch is read as the right calendar.

@@ -1,5 +1,6 @@
 // How the page plays. It has no fixed idea of what a date is worth: each position is judged by what
 // would survive the steps that the class has in that position.
+import json { Json }
 import ./argument { stands }
 import ./calendar { Spot }
 import ./game { Game, Move, Side }
@@ -13,6 +14,8 @@ pub table Skill | label: Str | stars: Int | habit: Str {
   sharp         | "Sharp"    | 2          | "Thinks about your best reply."
   ruthless      | "Ruthless" | 3          | "Sees to the end of the game."
 }
+
+Skill is Json
 
 // Lists the dates that are worth something, which are those that outlast the class's steps.
 pub fn safe_dates(game: Game) -> List<Spot> {

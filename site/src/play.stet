@@ -7,7 +7,7 @@ import ./game { Move }
 import ./heavy
 import ./opponent { Skill }
 import ./playback
-import ./progress { Progress, win_in }
+import ./progress { Progress, read_progress, win_in }
 import ./seat { Seat, holds }
 import ./sitting { Setup, Sitting }
 import ./terms { Term }
@@ -19,7 +19,7 @@ pub const new_game_question = "Start a new game?"
 
 pub type Hint = thinking | play(Move) | hopeless
 
-live saved = storage.slot("exam-nobody-expects", Progress {})
+live saved = storage.slot("exam-nobody-expects", Progress {}, from_text: read_progress)
 pub live report_card = @saved.value
 
 // The game is saved apart from the stars, so that a damaged one can't take them with it. It's read

@@ -19,6 +19,37 @@ pub data Progress {
 
 Progress is Json
 
+// Reads what's saved, which may be damaged. It gives none only if that's no JSON object at all.
+pub fn read_progress(text: Str) -> Progress? {
+  // A record that's whole is read exactly as it was saved.
+  claim every saved: Progress {
+    if json.spells(text, saved) { result == saved }
+  }
+
+  json.try_decode<Progress>(text) else (salvage(text) catch _ { return none })
+}
+
+// Reads each win and each choice by itself. One that can't be read is as on a first visit.
+fn salvage(text: Str) -> Progress {
+  record = json.parse_with(text, json.Options { allow_duplicates: true, keep_deeper_raw: true })
+  var found = Progress {}
+  for member in record.root().entries() {
+    match member.name {
+      "wins" => for item in member.value.as_list() else continue {
+        found.wins.push(read_part<Win>(item) else continue)
+      }
+      "term" => found.term = read_part<Text>(member.value) else continue
+      "seat" => found.seat = read_part<Seat>(member.value) else continue
+      "skill" => found.skill = read_part<Skill>(member.value) else continue
+      else => {}
+    }
+  }
+
+  found
+}
+
+fn read_part<T: Json + Owned>(part: json.Node) -> T? { json.try_decode<T>(part.json()) }
+
 pub fn Progress.add(edit self, win: Win) {
   // No earlier win is lost, and none is made up.
   claim every other: Win { @wins.has(other) == (other == win or old @wins.has(other)) }

@@ -486,6 +486,18 @@ test "whichever parts of the record are damaged, each of the others counts just 
   }
 }
 
+test "a choice whose name is damaged costs no star, even if that's now another's name" {
+  tab = open_blank_tab()
+  name = each("seat", "wins", "x")
+  tab.store(
+    :local,
+    record_key,
+    two_stars.replace(`"seat":"teacher","skill"`, "\"seat\":\"teacher\",\"{name}\""),
+  )
+  tab.visit("/")
+  expect count_stars(tab) == 2
+}
+
 test "a record that isn't a JSON object isn't guessed at, and the page opens as on a first visit" {
   tab = open_blank_tab()
   whole = two_stars.replace(`"seat":"teacher"`, `"seat":"both"`)

@@ -1,3 +1,4 @@
+import json { Json }
 import ./argument { stands }
 import ./calendar { Spot }
 import ./game { Game, Side }
@@ -9,6 +10,8 @@ pub table Seat | label: Str {
   both         | "Both"
   watch        | "Watch"
 }
+
+Seat is Json
 
 pub table holds(seat: Seat, side: Side) -> Bool {
   :both    | _        => true
