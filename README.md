@@ -60,13 +60,14 @@ From the owner, these must always hold too:
 
 ### The look
 
+- The page fits touch screens from 344 pixels wide.
 - In a high-contrast theme, light or dark, the board keeps its own colors, and so do the notebook's key, the scoreboard's dates and steps, and the gold on survivors, results and stars. The rest follows the theme. The current term in Terms has a thick border.
 
 ### Keeping a game
 
 - A reload or a later visit brings back the game that was on the board: its calendar, a pop quiz's too, with its side, opponent, steps and moves. Take back goes as far as it did before. If it's the page's turn, the page moves.
 - A finished game comes back at its verdict. A preview, a hint or a rehearsal doesn't come back.
-- Two open tabs each go on with their own game. The one that comes back, in any tab, is the one changed last. Opening a tab isn't a change, but a move of the page's is.
+- Two open tabs each go on with their own game. The one that comes back, in any tab, is the one changed last. Opening a tab isn't a change, but a move of the page's is. A tab with no game at stake doesn't ask before it replaces another's.
 - A saved game is dropped if it can't be read, if the rules refuse one of its moves, or if its term isn't one of the six, just as it is today, a pop quiz, or one that the editor could save. The page then starts afresh with your latest choices, and keeps the stars.
 - The wins and the latest term, side and opponent are saved together, in one record. Each win in it that can be read keeps its stars, and a choice that can't be read is as on a first visit.
 - If that whole record is unreadable, as when it's cut short or is no longer a JSON object, the page doesn't guess at it. It opens with no stars, and with a first visit's choices. The stars are lost too if the wins are no longer a list.
@@ -78,7 +79,7 @@ From the owner, these must always hold too:
 - When it's another side or opponent that was chosen, the question has a third answer, "Carry on from here". Terms, pop quizzes and links have just the two.
 - Carrying on makes that choice, and only the players change. The moves and the position stand, so the class neither gains nor loses its extra step. Any hint, preview or rehearsal ends, and if it's now the page's turn, the page moves.
 - Take back then goes to just before the last move of a side that you now play, whoever made it. It doesn't change the players back.
-- The game earns no star, whatever is taken back, and even if it's handed back or reloaded. In the six terms the notebook says so, during play and during the argument.
+- The game earns no star, whatever is taken back, and even if it's handed back or reloaded. In the six terms the notebook says so, during play and during the argument. A copy that's already open in another tab hasn't changed hands, and may earn its star.
 - A choice still asks while a move that a person made stands, whoever plays that side now, and so in Watch too. The page's own moves don't count. If no person's move stands, the choice starts a new game at once.
 - Any new game is an ordinary one, which can earn stars. "Play again" starts one with the latest side and opponent.
 
@@ -165,7 +166,7 @@ These hold for every calendar and every game, whenever the code gives an answer.
 - That a double click on a move does just what one click does.
 - That left and right step through an argument, and change nothing else, from each control that Tab reaches.
 - That each control tells the keyboard what it tells the pointer, and that a tip goes away as soon as it's no longer true.
-- The layout, in several sizes of window: a preview moves nothing, the desk hides neither the move that has the focus nor the first date that a step rules out, the whole of a hint's ring comes into sight, and no two pairs of scissors overlap. On a phone, the editor and the scoreboard fit a term of ten dates and 13 steps, and the three answers show whole.
+- The layout, in several sizes of window: a preview moves nothing, the desk hides neither the move that has the focus nor the first date that a step rules out, the whole of a hint's ring comes into sight, and no two pairs of scissors overlap. On a phone, the editor and the scoreboard fit a term of ten dates and 13 steps, and the three answers show whole. The game, Terms and the editor fit a touch screen 344 pixels wide.
 
 The argument, the runs, the closures, the words of each reason, the search and the steps needed are also compared with slow, plain models on random calendars. So are random runs of moves, changes of hands and take-backs, on the six terms.
 

@@ -53,7 +53,9 @@ view Page() {
 
   <div
     class="school"
-    on.keydown={if @listener.press(keys.for_listener(event), keys.commands) is some(id) { keys.perform(id) }}
+    on.keydown={
+      if @listener.press(keys.for_listener(event), keys.commands) is some(id) { keys.perform(id) }
+    }
   >
     <header class="masthead">
       <hgroup>

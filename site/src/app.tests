@@ -80,3 +80,16 @@ test "on a phone, the edge of a route's scissors doesn't close the route beside 
   tab.pointer_up()
   expect tab.attribute(css(".route-closed"), "data-route") == "Zoo to Museum"
 }
+
+test "the game, Terms and the editor fit a touch screen that's 344 pixels wide" {
+  set_time_limit(120s)
+  tab = open_blank_tab()
+  tab.add_touch_screen()
+  tab.resize(344, 740)
+  tab.visit("/")
+  for label in ["Both", "Rehearse", "Terms", "Draw a term"] {
+    tab.tap(label)
+    wait(1s)
+    expect (label, tab.overflows_horizontally(css("html, dialog"))) == (label, false)
+  }
+}
