@@ -90,6 +90,7 @@ test "the game, Terms and the editor fit a touch screen that's 344 pixels wide" 
   for label in ["Both", "Rehearse", "Terms", "Draw a term"] {
     tab.tap(label)
     wait(1s)
-    expect (label, tab.overflows_horizontally(css("html, dialog"))) == (label, false)
+    expect (label, tab.overflows_horizontally(css("html"))) == (label, false)
+    expect tab.bounding_boxes(css("main, dialog")).all(box => 0.0 <= box.x <= 344.0 - box.width)
   }
 }
