@@ -60,7 +60,7 @@ From the owner, these must always hold too:
 
 ### The look
 
-- The page fits touch screens from 344 pixels wide.
+- The page fits touch screens from 344 pixels wide. At that width, Terms may scroll sideways by 2 pixels.
 - In a high-contrast theme, light or dark, the board keeps its own colors, and so do the notebook's key, the scoreboard's dates and steps, and the gold on survivors, results and stars. The rest follows the theme. The current term in Terms has a thick border.
 
 ### Keeping a game
