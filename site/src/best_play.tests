@@ -1,4 +1,4 @@
-import test_tabs { BrowserTab, css, wait }
+import test_tabs { BrowserTab, wait }
 import ./page_helpers { caption, cards, click_each, open_editor, put_dates }
 
 with test_tabs

@@ -1,7 +1,7 @@
-import test_tabs { BrowserTab, css, open_tab, role, wait }
+import test_tabs { BrowserTab, css, open_tab, wait }
 import ./page_helpers {
-  at_rest, caption, choose_term, cards, click_each, has_route, moves, open_for_two,
-  open_straight_week,
+  at_rest, caption, cards, choose_term, click_each, has_route, is_asking, moves, open_for_two,
+  open_straight_week, play_a_round,
 }
 
 with test_tabs
@@ -17,15 +17,6 @@ fn choose(tab: BrowserTab, choice: Choice) {
     :other_term => choose_term(tab, "Parallel Lives")
     :quiz => click_each(tab, ["Terms", "Pop quiz: make up a new calendar"])
   }
-}
-
-fn is_asking(tab: BrowserTab) -> Bool { tab.is_visible("Start a new game?") }
-
-fn play_a_round() -> BrowserTab {
-  tab = open_tab("/")
-  tab.click("Put a date on Poetry (Thu 4)")
-  wait(2s)
-  tab
 }
 
 test "the down arrow on the Opponent menu asks first, and so does the same term" {

@@ -1,9 +1,10 @@
 // These are about playing a term that's been drawn.
-import test_tabs { BrowserTab, becomes_true, css, open_tab, role, wait }
+import test_tabs { BrowserTab, becomes_true, css, wait }
 import ./page_helpers {
   at_rest, caption, cards, click_each, moves, my_titles, numbers, open_editor, play_mine, put_dates,
-  save_as, written,
+  save_as, stars, written,
 }
+import ./storage_helpers { game_key }
 
 with test_tabs
 
@@ -63,8 +64,9 @@ test "a win on an exact copy of The First Week earns no star, against any oppone
 
   tab.click("Skip to the verdict")
   expect tab.texts(css(".result")) == ["You win"] and not tab.is_visible("Next term")
+  expect stars(tab).is_empty()
   tab.click("Terms")
-  expect tab.count(css(".earned")) == 0 and tab.count(css(".my-terms .stars")) == 0
+  expect tab.count(css(".my-terms .stars")) == 0
 }
 
 test "editing or deleting a term doesn't change a game that was begun on it" {
@@ -91,10 +93,10 @@ test "editing or deleting a term doesn't change a game that was begun on it" {
 test "a saved game is dropped if its term is one that the editor couldn't save" {
   tab = save_the_classic()
   play_mine(tab, "The Classic")
-  saved = tab.stored(:local, "exam-nobody-expects-game") else panic("the game was saved")
+  saved = tab.stored(:local, game_key) else panic("the game was saved")
   (was, now) =
     each((`"steps":5`, `"steps":0`), (`"rounds":0`, `"rounds":4`), (`"days":5`, `"days":6`))
-  tab.store(:local, "exam-nobody-expects-game", saved.replace(was, now))
+  tab.store(:local, game_key, saved.replace(was, now))
   tab.reload()
   expect tab.texts(css(".notebook h2")) == ["The First Week"]
 }

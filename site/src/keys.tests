@@ -1,5 +1,6 @@
 import test_tabs { BrowserTab, becomes_true, css, open_tab, role, wait }
-import ./page_helpers { caption, cards, click_each, settings }
+import ./page_helpers { caption, cards, click_each, is_asking, settings }
+import ./storage_helpers { game_key }
 
 with test_tabs
 
@@ -37,7 +38,7 @@ test "on the Opponent menu, left and right do what Previous and Next do, and dow
   }
 
   expect becomes_true(10s, () => [tab, clicked].all(either => either.is_visible("Next")))
-  game = tab.stored(:local, "exam-nobody-expects-game")
+  game = tab.stored(:local, game_key)
   for key in "right right left right right right right right right right right left".words() {
     tab.press(key)
     button = if key == "left" { "Previous" } else { "Next" }
@@ -45,7 +46,7 @@ test "on the Opponent menu, left and right do what Previous and Next do, and dow
     expect tab.value("Opponent") == "sleepy" and caption(tab) == caption(clicked)
   }
 
-  expect tab.is_focused("Opponent") and tab.stored(:local, "exam-nobody-expects-game") == game
+  expect tab.is_focused("Opponent") and tab.stored(:local, game_key) == game
   tab.press("down")
   expect tab.value("Opponent") == "sharp" and caption(tab) == ["The teacher is thinking…"]
 }
@@ -56,10 +57,10 @@ test "the right arrow on the Opponent menu steps through a rehearsal, and asks o
   wait(2s)
   tab.click("Rehearse")
   tab.press_in("Opponent", "right")
-  expect not tab.is_visible("Start a new game?") and caption(tab)[0] == "Rehearsal: Step 1 of 3"
+  expect not is_asking(tab) and caption(tab)[0] == "Rehearsal: Step 1 of 3"
   tab.click("Back to the game")
   tab.press_in("Opponent", "right")
-  expect tab.is_visible("Start a new game?")
+  expect is_asking(tab)
 }
 
 // This is all that a key could change: the page, with any dialog, and what's saved.

@@ -3,7 +3,8 @@ import ./copier { Copier }
 import ./draft { Draft }
 import ./helpers { at }
 import ./page_helpers {
-  at_rest, cards, click_each, has_route, moves, my_titles, numbers, open_editor, save_as, settings,
+  at_rest, cards, click_each, has_route, is_asking, moves, my_titles, numbers, open_editor,
+  play_a_round, save_as, settings, stars,
 }
 import ./sketch
 import ./terms { Term }
@@ -32,15 +33,6 @@ fn paste_link(tab: BrowserTab, address: Str) {
   wait(100ms)
 }
 
-fn play_a_round() -> BrowserTab {
-  tab = open_tab("/")
-  tab.click("Put a date on Poetry (Thu 4)")
-  wait(2s)
-  tab
-}
-
-fn is_asking(tab: BrowserTab) -> Bool { tab.is_visible("Start a new game?") }
-
 fn all_that_is_stored(tab: BrowserTab) -> List<Text?> {
   tab.stored_keys(:local).map(key => tab.stored(:local, key))
 }
@@ -68,10 +60,7 @@ test "a win on a linked term earns no star in either browser" {
   }
 
   expect tab.texts(css(".result")) == ["You win"]
-  for either in [tab, open_tab("/")] {
-    either.click("Terms")
-    expect either.count(css(".earned")) == 0
-  }
+  for either in [tab, open_tab("/")] { expect stars(either).is_empty() }
 }
 
 // Links in this form have been handed out, so it has to go on opening.

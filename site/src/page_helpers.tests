@@ -1,4 +1,4 @@
-import test_tabs { BrowserTab, css, open_tab }
+import test_tabs { BrowserTab, css, open_tab, wait }
 
 // Reads the names on the cards that have this look, such as "safe".
 pub fn cards(tab: BrowserTab, look: Str) -> List<Text> { tab.texts(css(".is-{look} .name")) }
@@ -84,3 +84,32 @@ pub fn open_straight_week() -> BrowserTab {
 pub fn my_titles(tab: BrowserTab) -> List<Text> { tab.texts(css(".my-terms .term b")) }
 
 pub fn play_mine(tab: BrowserTab, title: Str) { tab.click(css(".my-terms .term b", text: title)) }
+
+// Opens The First Week, where the teacher puts a date on Poetry and the page replies.
+pub fn play_a_round() -> BrowserTab {
+  tab = open_tab("/")
+  tab.click("Put a date on Poetry (Thu 4)")
+  wait(2s)
+  tab
+}
+
+pub fn is_asking(tab: BrowserTab) -> Bool { tab.is_visible("Start a new game?") }
+
+// Opens Terms to read every star that's been earned, as in "The First Week, Teacher: 2".
+pub fn stars(tab: BrowserTab) -> List<Text> {
+  tab.click("Terms")
+  var found = List<Text>(), total = 0
+  for index, title in tab.texts(css(".terms .term b")) {
+    for row, side in ["Teacher", "Class"] {
+      count =
+        tab.count(css(".terms > :nth-child({index + 1}) .record:nth-of-type({row + 1}) .earned"))
+      if count > 0 { found.push("{title}, {side}: {count}") }
+      total += count
+    }
+  }
+
+  // There are none anywhere else, such as in My terms.
+  expect tab.count(css(".earned")) == total
+  tab.click("Close")
+  found
+}

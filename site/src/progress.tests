@@ -2,19 +2,19 @@
 import random
 import test_tabs { BrowserTab, css, open_blank_tab, open_tab, role, wait }
 import ./page_helpers {
-  at_rest, caption, cards, choose_term, click_each, moves, numbers, open_for_two,
-  open_straight_week,
+  at_rest, caption, cards, choose_term, click_each, is_asking, moves, numbers, open_for_two,
+  open_straight_week, stars,
 }
 import ./game { Game }
 import ./opponent { choose }
 import ./search { options }
 import ./seat { holds, lone_side }
+import ./storage_helpers {
+  game_key, open_with_saved, progress_key, saved_first_week, saved_quiz, saved_two_stars,
+}
 import ./wording
 
 with test_tabs
-
-const record_key = "exam-nobody-expects"
-const game_key = "exam-nobody-expects-game"
 
 test "a reload brings back both moves, and the page replies once even if it hadn't yet" {
   tab = open_tab("/")
@@ -136,63 +136,41 @@ test "a page that's reloaded after every step plays on as one that never is" {
   }
 }
 
-// The page saved this before it kept games.
-const two_stars = `{"wins":[{"term":"The First Week","side":"teacher","skill":"sharp"}],"term":"The First Week","seat":"teacher","skill":"sharp"}`
-
-const first_week = `{"setup":{"term":{"title":"The First Week","moral":"A date that the class can't go round is worth two that it can.","sketch":"cTTcC cEeEC cEaEC","rounds":2,"dates":1,"steps":2,"steps_for_sale":1},"seat":"teacher","skill":"sharp"},"moves":[{"add_date":{"day":0,"lane":1}},"pass"]}`
-
-const quiz = `{"setup":{"term":{"title":"Pop Quiz","moral":"Nobody has seen this calendar before.","sketch":"cTTtTtTC cceaaaeC cccccccc","rounds":3,"dates":1,"steps":2,"steps_for_sale":1},"seat":"teacher","skill":"sharp"},"moves":["pass","pass"]}`
-
-fn open_with(game: Str?) -> BrowserTab {
-  tab = open_blank_tab()
-  tab.store(:local, record_key, two_stars)
-  tab.store(:local, game_key, game)
-  tab.visit("/")
-  tab
-}
-
-fn count_stars(tab: BrowserTab) -> Int {
-  tab.click("Terms")
-  count = tab.count(css(".earned"))
-  tab.click("Close")
-  count
-}
-
 test "a game that was saved in this form comes back" {
-  (game, title) = each((first_week, "The First Week"), (quiz, "Pop Quiz"))
-  tab = open_with(game)
+  (game, title) = each((saved_first_week, "The First Week"), (saved_quiz, "Pop Quiz"))
+  tab = open_with_saved(game)
   expect tab.texts(css(".notebook h2")) == [title] and moves(tab).size == 2
 }
 
 test "a saved game that's missing, damaged or against the rules is dropped, and the stars stay" {
-  tab = open_with(
+  tab = open_with_saved(
     each(
       none,
       "nonsense",
-      first_week[..100],
-      first_week.replace(`"pass"`, `"pass",{"add_date":{"day":3,"lane":1}}`),
-      first_week.replace(`"pass"`, `"pass","pass","pass","pass"`),
-      first_week.replace(`"day":0`, `"day":10`),
-      first_week.replace(`"dates":1`, `"dates":2`),
-      first_week.replace("cTTcC cEeEC cEaEC", "cTTtt"),
-      quiz.replace("cTTtTtTC cceaaaeC cccccccc", "cTTtTtTT cceaaaee ccccccce"),
-      quiz.replace("cTTtTtTC", "cTTtTtTCxxx"),
+      saved_first_week[..100],
+      saved_first_week.replace(`"pass"`, `"pass",{"add_date":{"day":3,"lane":1}}`),
+      saved_first_week.replace(`"pass"`, `"pass","pass","pass","pass"`),
+      saved_first_week.replace(`"day":0`, `"day":10`),
+      saved_first_week.replace(`"dates":1`, `"dates":2`),
+      saved_first_week.replace("cTTcC cEeEC cEaEC", "cTTtt"),
+      saved_quiz.replace("cTTtTtTC cceaaaeC cccccccc", "cTTtTtTT cceaaaee ccccccce"),
+      saved_quiz.replace("cTTtTtTC", "cTTtTtTCxxx"),
     )
   )
   expect numbers(tab) == ["Zoo 3", "Drama 3", "Museum 2", "Band 2", "Physics 1"]
-  expect moves(tab).is_empty() and count_stars(tab) == 2
+  expect moves(tab).is_empty() and stars(tab) == ["The First Week, Teacher: 2"]
   tab.click("Pass")
   tab.reload()
-  expect moves(tab).size == 1 and count_stars(tab) == 2
+  expect moves(tab).size == 1 and stars(tab) == ["The First Week, Teacher: 2"]
 }
 
 test "while a game can't be saved, the notebook says so, and nothing covers the desk" {
-  tab = open_with(none)
+  tab = open_with_saved(none)
   tab.set_storage_full(true)
   tab.click("Put a date on Poetry (Thu 4)")
   wait(2s)
   expect tab.texts(role(:alert)) == [unsaved]
-  expect moves(tab).size == 2 and count_stars(tab) == 2
+  expect moves(tab).size == 2 and stars(tab) == ["The First Week, Teacher: 2"]
   tab.set_storage_full(false)
   tab.click("Pass")
   expect tab.texts(role(:alert)).is_empty()
@@ -270,7 +248,7 @@ test "whatever the page is showing, the notebook warns just when the game on the
   ]
   for _ in 0..50 {
     if rng.chance(0.3) { tab.set_storage_full(rng.chance(0.6)) }
-    within = if tab.is_visible("Start a new game?") { "dialog" } else { ".school" }
+    within = if is_asking(tab) { "dialog" } else { ".school" }
     offered = controls.filter(label => {
       tab.count(css("{within} button:enabled", text: label)) == 1
         or within != "dialog" and tab.count(css("button:enabled[aria-label='{label}']")) == 1
@@ -306,13 +284,13 @@ test "a reload just before the page's last move doesn't cost the star" {
   wait(1s)
   tab.click(css(".hinted"))
   tab.reload()
-  expect count_stars(tab) == 0
+  expect stars(tab).is_empty()
   wait(2s)
   tab.reload()
-  expect tab.texts(css(".result")) == ["You win"] and count_stars(tab) == 2
+  expect tab.texts(css(".result")) == ["You win"] and stars(tab) == ["The First Week, Teacher: 2"]
   click_each(tab, ["Take back", "Class", "Start again"])
   tab.reload()
-  expect count_stars(tab) == 2
+  expect stars(tab) == ["The First Week, Teacher: 2"]
 }
 
 fn says_no_star(tab: BrowserTab) -> Bool {
@@ -340,12 +318,12 @@ test "a win after a change of opponent earns no star, and Play again earns the n
   tab.click("Carry on from here")
   expect says_no_star(tab)
   pass_and_win(tab)
-  expect says_no_star(tab) and count_stars(tab) == 0
+  expect says_no_star(tab) and stars(tab).is_empty()
   tab.click("Play again")
   expect not says_no_star(tab)
   date_math(tab)
   pass_and_win(tab)
-  expect count_stars(tab) == 3
+  expect stars(tab) == ["The First Week, Teacher: 3"]
 }
 
 test "handing a game back, taking every move back or opening it again doesn't bring its star back" {
@@ -359,7 +337,7 @@ test "handing a game back, taking every move back or opening it again doesn't br
   if starts_over { date_math(tab) }
   pass_and_win(tab)
   tab.reload()
-  expect count_stars(tab) == 0
+  expect stars(tab).is_empty()
 }
 
 test "declining to carry on, or starting again, doesn't cost the star" {
@@ -373,48 +351,39 @@ test "declining to carry on, or starting again, doesn't cost the star" {
   }
 
   pass_and_win(tab)
-  expect not says_no_star(tab) and count_stars(tab) == 2
+  expect not says_no_star(tab) and stars(tab) == ["The First Week, Teacher: 2"]
 }
 
 test "the notebook speaks of a change of hands only in the six terms" {
-  tab = if each(true, false) { open_with(quiz) } else { open_straight_week() }
+  tab = if each(true, false) { open_with_saved(saved_quiz) } else { open_straight_week() }
   click_each(tab, ["Pass", "Class", "Carry on from here"])
   expect not says_no_star(tab)
 }
 
 test "the players who took over are the latest choices, and the stars stay" {
-  tab = open_with(first_week)
+  tab = open_with_saved(saved_first_week)
   tab.type("Opponent", "sleepy")
   click_each(tab, ["Carry on from here", "Both", "Carry on from here"])
   tab.store(:local, game_key, "nonsense")
   tab.reload()
   expect tab.value("Opponent") == "sleepy" and tab.attribute("Both", "aria-pressed") == "true"
-  expect moves(tab).is_empty() and count_stars(tab) == 2
-}
-
-// Reads each term's stars as the teacher and then as the class. Terms has to be open.
-fn stars_shown(tab: BrowserTab) -> List<Int> {
-  List.filled_by(2 * terms.all.size, index => {
-    row = ".terms > :nth-child({index / 2 + 1}) .record:nth-of-type({index % 2 + 1})"
-    tab.count(css("{row} .earned"))
-  })
+  expect moves(tab).is_empty() and stars(tab) == ["The First Week, Teacher: 2"]
 }
 
 test "a damaged side and a damaged win cost the other win nothing, even after the next save" {
   tab = open_tab("/")
   date_math(tab)
   pass_and_win(tab)
-  saved = tab.stored(:local, record_key) else panic("the win was saved")
+  saved = tab.stored(:local, progress_key) else panic("the win was saved")
   damaged = saved
     .replace(`"seat":"teacher"`, `"seat":"x"`)
     .replace(`}]`, `},{"term":"Permission Slips","side":"teacher","skill":"x"}]`)
   expect damaged.split_text(`"x"`).list().size == 3
-  tab.store(:local, record_key, damaged)
+  tab.store(:local, progress_key, damaged)
   for _ in 0..2 {
     tab.reload()
-    tab.click("Terms")
-    expect stars_shown(tab) == [2, 0, 0, 0, 0, 0, 0, 0, 0, 0, 0, 0]
-    tab.click(css(".term", showing: "Permission Slips"))
+    expect stars(tab) == ["The First Week, Teacher: 2"]
+    choose_term(tab, "Permission Slips")
   }
 }
 
@@ -453,9 +422,9 @@ test "whichever parts of the record are damaged, each of the others counts just 
   var rng = random.new(each(1, 2))
   tab = open_tab("/")
   for _ in 0..25 {
-    var wins = List<Text>(), stars = List.filled(2 * terms.all.size, 0)
+    var wins = List<Text>(), earned = List.filled(2 * terms.all.size, 0)
     for _ in 0..rng.below(8) {
-      (row, skill) = (rng.below(stars.size), Skill.all[rng.below(3)])
+      (row, skill) = (rng.below(earned.size), Skill.all[rng.below(3)])
       damaged = ["", "", "", "", "term", "side", "skill"][rng.below(7)]
       win = [
         ("term", json.quote(terms.all[row / 2].title)),
@@ -463,7 +432,7 @@ test "whichever parts of the record are damaged, each of the others counts just 
         ("skill", json.quote(skill.name)),
       ]
       wins.push(write_object(edit rng, win, damaged))
-      if damaged == "" { stars[row] = max(stars[row], skill.stars) }
+      if damaged == "" { earned[row] = max(earned[row], skill.stars) }
       if rng.chance(0.2) { wins.push(junk[rng.below(junk.size)]) }
     }
 
@@ -474,15 +443,22 @@ test "whichever parts of the record are damaged, each of the others counts just 
       ("seat", json.quote("both")),
       ("skill", json.quote("sleepy")),
     ]
-    tab.store(:local, record_key, write_object(edit rng, record, damaged))
+    tab.store(:local, progress_key, write_object(edit rng, record, damaged))
     tab.reload()
     expect tab.texts(css(".notebook h2, [aria-pressed=true]")) + [tab.value("Opponent")] == [
       if damaged == "seat" { "Teacher" } else { "Both" },
       if damaged == "term" { "The First Week" } else { "Permission Slips" },
       if damaged == "skill" { "sharp" } else { "sleepy" },
     ]
-    tab.click("Terms")
-    expect stars_shown(tab) == stars.map(count => if damaged == "wins" { 0 } else { count })
+    var expected = List<Text>()
+    for row, count in earned {
+      side = wording.side_name(Side.all[row % 2])
+      if count > 0 and damaged != "wins" {
+        expected.push("{terms.all[row / 2].title}, {side}: {count}")
+      }
+    }
+
+    expect stars(tab) == expected
   }
 }
 
@@ -491,17 +467,17 @@ test "a choice whose name is damaged costs no star, even if that's now another's
   name = each("seat", "wins", "x")
   tab.store(
     :local,
-    record_key,
-    two_stars.replace(`"seat":"teacher","skill"`, "\"seat\":\"teacher\",\"{name}\""),
+    progress_key,
+    saved_two_stars.replace(`"seat":"teacher","skill"`, "\"seat\":\"teacher\",\"{name}\""),
   )
   tab.visit("/")
-  expect count_stars(tab) == 2
+  expect stars(tab) == ["The First Week, Teacher: 2"]
 }
 
 test "a record that isn't a JSON object isn't guessed at, and the page opens as on a first visit" {
   tab = open_blank_tab()
-  whole = two_stars.replace(`"seat":"teacher"`, `"seat":"both"`)
-  tab.store(:local, record_key, each("", "null", "[{whole}]", whole[..100], whole + "x"))
+  whole = saved_two_stars.replace(`"seat":"teacher"`, `"seat":"both"`)
+  tab.store(:local, progress_key, each("", "null", "[{whole}]", whole[..100], whole + "x"))
   tab.visit("/")
-  expect tab.attribute("Teacher", "aria-pressed") == "true" and count_stars(tab) == 0
+  expect tab.attribute("Teacher", "aria-pressed") == "true" and stars(tab).is_empty()
 }

@@ -1,5 +1,6 @@
 import test_tabs { BrowserTab, css, open_tab, wait }
-import ./page_helpers { caption, choose_term, click_each, numbers, open_for_two }
+import ./page_helpers { caption, choose_term, click_each, numbers, open_for_two, stars }
+import ./storage_helpers { progress_key }
 
 with test_tabs
 
@@ -13,14 +14,6 @@ fn follow_hints(tab: BrowserTab) {
   }
 
   tab.click("Skip to the verdict")
-}
-
-// Gives the first term's stars, as the teacher and as the class.
-fn stars(tab: BrowserTab) -> List<Int> {
-  tab.click("Terms")
-  counts = [1, 2].map(row => tab.count(css(".term:first-child .record:nth-of-type({row}) .earned")))
-  tab.click("Close")
-  counts
 }
 
 test "following the hints beats a ruthless opponent from either side" {
@@ -39,13 +32,13 @@ test "following the hints beats a ruthless opponent from either side" {
 test "stars are for the hardest opponent beaten on that side, and outlast a reload" {
   tab = open_tab("/")
   follow_hints(tab)
-  expect stars(tab) == [2, 0]
+  expect stars(tab) == ["The First Week, Teacher: 2"]
   tab.type("Opponent", "sleepy")
   follow_hints(tab)
   tab.click("Class")
   follow_hints(tab)
   tab.reload()
-  expect stars(tab) == [2, 1]
+  expect stars(tab) == ["The First Week, Teacher: 2", "The First Week, Class: 1"]
 }
 
 test "each term has its own stars, and a win in one tab keeps those from another" {
@@ -55,8 +48,7 @@ test "each term has its own stars, and a win in one tab keeps those from another
   follow_hints(tab)
   follow_hints(other)
   tab.reload()
-  tab.click("Terms")
-  expect [1, 2, 3].map(tile => tab.count(css(".term:nth-child({tile}) .earned"))) == [2, 1, 0]
+  expect stars(tab) == ["The First Week, Teacher: 2", "Permission Slips, Teacher: 1"]
 }
 
 test "a loss, a rehearsal or a game against yourself earns no star" {
@@ -71,7 +63,7 @@ test "a loss, a rehearsal or a game against yourself earns no star" {
 
   tab.click("Skip to the verdict")
   expect tab.texts(css(".result")) == ["The class wins"] and not tab.is_visible("Next term")
-  expect stars(tab) == [0, 0]
+  expect stars(tab).is_empty()
 }
 
 test "a reload comes back to the same term, side and opponent" {
@@ -86,7 +78,7 @@ test "a reload comes back to the same term, side and opponent" {
 
 test "saved text that's damaged or names an unknown term gives the first term" {
   tab = open_tab("/")
-  tab.store(:local, "exam-nobody-expects", each("nonsense", `{"term":"Gone"}`))
+  tab.store(:local, progress_key, each("nonsense", `{"term":"Gone"}`))
   tab.reload()
   expect tab.texts(css(".notebook h2")) == ["The First Week"]
 }
@@ -100,7 +92,7 @@ test "each pop quiz is new, can be won, and can be played again" {
   first = numbers(tab)
   follow_hints(tab)
   expect tab.texts(css(".result")) == ["You win"]
-  expect tab.stored(:local, "exam-nobody-expects")?.contains("Pop Quiz") != true
+  expect tab.stored(:local, progress_key)?.contains("Pop Quiz") != true
   tab.click("Play again")
   expect numbers(tab) == first and tab.texts(css(".notebook h2")) == ["Pop Quiz"]
   follow_hints(tab)
