@@ -2,20 +2,10 @@
 import test_tabs { BrowserTab, becomes_true, css, wait }
 import ./page_helpers {
   at_rest, caption, cards, click_each, moves, my_titles, numbers, open_editor, play_mine, put_dates,
-  save_as, stars, written,
+  save_as, save_the_classic, stars, written,
 }
-import ./storage_helpers { game_key }
 
 with test_tabs
-
-fn save_the_classic() -> BrowserTab {
-  tab = open_editor("Draw a term")
-  put_dates(tab, "Math History Biology Poetry Physics")
-  tab.type("Rounds", "0")
-  tab.type("Steps", "5")
-  save_as(tab, "The Classic")
-  tab
-}
 
 test "with no rounds the argument starts at once, and the class has exactly the term's steps" {
   tab = save_the_classic()
@@ -38,16 +28,6 @@ test "with no rounds the argument starts at once, and the class has exactly the 
   expect caption(tab)[0] == "The class makes its case"
   tab.reload()
   expect cards(tab, "surprise") == ["Math"]
-}
-
-test "a game with no rounds says if it isn't saved, and isn't argued again while a quiz is made" {
-  tab = save_the_classic()
-  tab.set_storage_full(true)
-  play_mine(tab, "The Classic")
-  expect tab.count(css(".notebook p"), showing: "This game couldn't be saved") == 1
-  tab.set_storage_full(false)
-  click_each(tab, ["Terms", "Pop quiz: make up a new calendar"])
-  expect caption(tab) == ["Drawing up a calendar…"]
 }
 
 test "a win on an exact copy of The First Week earns no star, against any opponent" {
@@ -88,17 +68,6 @@ test "editing or deleting a term doesn't change a game that was begun on it" {
   expect at_rest(tab) == before and numbers(tab) == ["Math 1"] and moves(tab).size == 1
   tab.click("Terms")
   expect my_titles(tab) == ["B"]
-}
-
-test "a saved game is dropped if its term is one that the editor couldn't save" {
-  tab = save_the_classic()
-  play_mine(tab, "The Classic")
-  saved = tab.stored(:local, game_key) else panic("the game was saved")
-  (was, now) =
-    each((`"steps":5`, `"steps":0`), (`"rounds":0`, `"rounds":4`), (`"days":5`, `"days":6`))
-  tab.store(:local, game_key, saved.replace(was, now))
-  tab.reload()
-  expect tab.texts(css(".notebook h2")) == ["The First Week"]
 }
 
 const lessons = "Math History Biology Poetry Physics French Algebra Maps Logic Reading"

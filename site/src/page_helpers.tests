@@ -113,3 +113,26 @@ pub fn stars(tab: BrowserTab) -> List<Text> {
   tab.click("Close")
   found
 }
+
+// In The First Week, these two in turn beat any opponent.
+pub fn date_math(tab: BrowserTab) {
+  tab.click("Put a date on Math (Mon 1)")
+  wait(2s)
+}
+
+pub fn pass_and_win(tab: BrowserTab) {
+  tab.click("Pass")
+  wait(2s)
+  tab.click("Skip to the verdict")
+  expect tab.texts(css(".result")) == ["You win"]
+}
+
+// Saves five dates in a row, with no rounds and five steps, and leaves Terms open.
+pub fn save_the_classic() -> BrowserTab {
+  tab = open_editor("Draw a term")
+  put_dates(tab, "Math History Biology Poetry Physics")
+  tab.type("Rounds", "0")
+  tab.type("Steps", "5")
+  save_as(tab, "The Classic")
+  tab
+}

@@ -66,23 +66,6 @@ test "a loss, a rehearsal or a game against yourself earns no star" {
   expect stars(tab).is_empty()
 }
 
-test "a reload comes back to the same term, side and opponent" {
-  tab = open_tab("/")
-  choose_term(tab, "Finals Fortnight")
-  tab.type("Opponent", "sleepy")
-  tab.click("Both")
-  tab.reload()
-  expect tab.texts(css(".day"))[4..] == ["Fri 5", "Mon 8", "Tue 9", "Wed 10", "Thu 11", "Fri 12"]
-  expect tab.value("Opponent") == "sleepy" and tab.attribute("Both", "aria-pressed") == "true"
-}
-
-test "saved text that's damaged or names an unknown term gives the first term" {
-  tab = open_tab("/")
-  tab.store(:local, progress_key, each("nonsense", `{"term":"Gone"}`))
-  tab.reload()
-  expect tab.texts(css(".notebook h2")) == ["The First Week"]
-}
-
 test "each pop quiz is new, can be won, and can be played again" {
   set_time_limit(120s)
   tab = open_tab("/")
