@@ -2,7 +2,7 @@
 import test_tabs { BrowserTab, becomes_true, css, wait }
 import ./page_helpers {
   at_rest, caption, cards, click_each, moves, my_titles, numbers, open_editor, play_mine, put_dates,
-  save_as, save_the_classic, stars, written,
+  save_as, save_the_classic, written,
 }
 
 with test_tabs
@@ -28,25 +28,6 @@ test "with no rounds the argument starts at once, and the class has exactly the 
   expect caption(tab)[0] == "The class makes its case"
   tab.reload()
   expect cards(tab, "surprise") == ["Math"]
-}
-
-test "a win on an exact copy of The First Week earns no star, against any opponent" {
-  tab = open_editor("Copy this term")
-  tab.click("Save")
-  play_mine(tab, "The First Week")
-  tab.type("Opponent", each("sleepy", "sharp", "ruthless"))
-  for _ in 0..2 {
-    tab.click("Hint")
-    wait(1s)
-    tab.click(css(".hinted"))
-    wait(2s)
-  }
-
-  tab.click("Skip to the verdict")
-  expect tab.texts(css(".result")) == ["You win"] and not tab.is_visible("Next term")
-  expect stars(tab).is_empty()
-  tab.click("Terms")
-  expect tab.count(css(".my-terms .stars")) == 0
 }
 
 test "editing or deleting a term doesn't change a game that was begun on it" {

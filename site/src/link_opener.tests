@@ -4,29 +4,12 @@ import ./draft { Draft }
 import ./helpers { at }
 import ./page_helpers {
   at_rest, cards, click_each, has_route, is_asking, moves, my_titles, numbers, open_editor,
-  play_a_round, save_as, settings, stars,
+  play_a_round, save_as, send, send_the_week_without_zoo, settings, without_site,
 }
 import ./sketch
 import ./terms { Term }
 
 with test_tabs
-
-// A test's tab takes an address without its site.
-fn without_site(address: Str) -> Text { "/{address.split('/').list()[3..].join("/")}" }
-
-fn send(tab: BrowserTab, title: Str) -> Text {
-  save_as(tab, title)
-  tab.click("Copy link to {title}")
-  expect tab.is_visible("The link is copied.")
-  without_site(tab.copied() else panic("a link was copied"))
-}
-
-fn send_the_week_without_zoo() -> Text {
-  tab = open_editor("Copy this term")
-  tab.click("Rub out Zoo (Tue 2)")
-  expect cards(tab, "cut_off") == ["Museum"] and cards(tab, "safe") == ["Drama"]
-  send(tab, "The First Week")
-}
 
 fn paste_link(tab: BrowserTab, address: Str) {
   tab.visit(address)
@@ -50,17 +33,6 @@ test "a link brings another browser the whole term, which can be copied but isn'
   expect my_titles(tab).is_empty()
   tab.click("Copy this term")
   expect cards(tab, "cut_off") == ["Museum"] and settings(tab) == "2 1 2 1"
-}
-
-test "a win on a linked term earns no star in either browser" {
-  tab = open_tab(send_the_week_without_zoo(), browser: "pupil")
-  for control in ["Put a date on Math (Mon 1)", "Hint", css(".hinted"), "Skip to the verdict"] {
-    tab.click(control)
-    wait(2s)
-  }
-
-  expect tab.texts(css(".result")) == ["You win"]
-  for either in [tab, open_tab("/")] { expect stars(either).is_empty() }
 }
 
 // Links in this form have been handed out, so it has to go on opening.

@@ -136,3 +136,41 @@ pub fn save_the_classic() -> BrowserTab {
   save_as(tab, "The Classic")
   tab
 }
+
+// Plays each move that Hint gives, and skips to the verdict.
+pub fn follow_hints(tab: BrowserTab) {
+  wait(2s)
+  while tab.is_visible("Hint") {
+    tab.click("Hint")
+    wait(100ms)
+    tab.click(css(".hinted"))
+    wait(2s)
+  }
+
+  tab.click("Skip to the verdict")
+}
+
+pub fn players(tab: BrowserTab) -> List<Text> { tab.texts(css(".nameplate small")) }
+
+// Reads the buttons of the question that's being asked.
+pub fn answers(tab: BrowserTab) -> List<Text> { tab.texts(css("dialog button")) }
+
+// A test's tab takes an address without its site.
+pub fn without_site(address: Str) -> Text { "/{address.split('/').list()[3..].join("/")}" }
+
+// Saves the term that's in the editor, and gives its link.
+pub fn send(tab: BrowserTab, title: Str) -> Text {
+  save_as(tab, title)
+  tab.click("Copy link to {title}")
+  expect tab.is_visible("The link is copied.")
+  without_site(tab.copied() else panic("a link was copied"))
+}
+
+pub fn send_the_week_without_zoo() -> Text {
+  tab = open_editor("Copy this term")
+  tab.click("Rub out Zoo (Tue 2)")
+  expect cards(tab, "cut_off") == ["Museum"] and cards(tab, "safe") == ["Drama"]
+  send(tab, "The First Week")
+}
+
+pub fn carry_on_as(tab: BrowserTab, seat: Str) { click_each(tab, [seat, "Carry on from here"]) }

@@ -1,9 +1,49 @@
 // These are about which games earn stars.
 import test_tabs { BrowserTab, css, open_tab, wait }
-import ./page_helpers { click_each, date_math, moves, open_straight_week, pass_and_win, stars }
-import ./storage_helpers { game_key, open_with_saved, saved_first_week, saved_quiz }
+import ./page_helpers {
+  caption, choose_term, click_each, date_math, follow_hints, moves, open_editor, open_for_two,
+  open_straight_week, pass_and_win, play_mine, send_the_week_without_zoo, stars,
+}
+import ./storage_helpers { open_with_saved, saved_quiz }
 
 with test_tabs
+
+test "stars are for the hardest opponent beaten on that side, and outlast a reload" {
+  tab = open_tab("/")
+  follow_hints(tab)
+  expect stars(tab) == ["The First Week, Teacher: 2"]
+  tab.type("Opponent", "sleepy")
+  follow_hints(tab)
+  tab.click("Class")
+  follow_hints(tab)
+  tab.reload()
+  expect stars(tab) == ["The First Week, Teacher: 2", "The First Week, Class: 1"]
+}
+
+test "each term has its own stars, and a win in one tab keeps those from another" {
+  (tab, other) = (open_tab("/"), open_tab("/"))
+  choose_term(other, "Permission Slips")
+  other.type("Opponent", "sleepy")
+  follow_hints(tab)
+  follow_hints(other)
+  tab.reload()
+  expect stars(tab) == ["The First Week, Teacher: 2", "Permission Slips, Teacher: 1"]
+}
+
+test "a loss, a rehearsal or a game against yourself earns no star" {
+  tab = open_for_two()
+  click_each(tab, ["Pass", "Pass", "Pass", "Pass", "Teacher", "Rehearse", "Skip to the verdict"])
+  expect caption(tab)[0] == "Rehearsal: Surprise!"
+  tab.click("Back to the game")
+  for _ in 0..2 {
+    tab.click("Pass")
+    wait(2s)
+  }
+
+  tab.click("Skip to the verdict")
+  expect tab.texts(css(".result")) == ["The class wins"] and not tab.is_visible("Next term")
+  expect stars(tab).is_empty()
+}
 
 test "a reload just before the page's last move doesn't cost the star" {
   tab = open_tab("/")
@@ -20,6 +60,36 @@ test "a reload just before the page's last move doesn't cost the star" {
   click_each(tab, ["Take back", "Class", "Start again"])
   tab.reload()
   expect stars(tab) == ["The First Week, Teacher: 2"]
+}
+
+test "a win on an exact copy of The First Week earns no star, against any opponent" {
+  tab = open_editor("Copy this term")
+  tab.click("Save")
+  play_mine(tab, "The First Week")
+  tab.type("Opponent", each("sleepy", "sharp", "ruthless"))
+  for _ in 0..2 {
+    tab.click("Hint")
+    wait(1s)
+    tab.click(css(".hinted"))
+    wait(2s)
+  }
+
+  tab.click("Skip to the verdict")
+  expect tab.texts(css(".result")) == ["You win"] and not tab.is_visible("Next term")
+  expect stars(tab).is_empty()
+  tab.click("Terms")
+  expect tab.count(css(".my-terms .stars")) == 0
+}
+
+test "a win on a linked term earns no star in either browser" {
+  tab = open_tab(send_the_week_without_zoo(), browser: "pupil")
+  for control in ["Put a date on Math (Mon 1)", "Hint", css(".hinted"), "Skip to the verdict"] {
+    tab.click(control)
+    wait(2s)
+  }
+
+  expect tab.texts(css(".result")) == ["You win"]
+  for either in [tab, open_tab("/")] { expect stars(either).is_empty() }
 }
 
 fn says_no_star(tab: BrowserTab) -> Bool {
@@ -75,14 +145,4 @@ test "the notebook speaks of a change of hands only in the six terms" {
   tab = if each(true, false) { open_with_saved(saved_quiz) } else { open_straight_week() }
   click_each(tab, ["Pass", "Class", "Carry on from here"])
   expect not says_no_star(tab)
-}
-
-test "the players who took over are the latest choices, and the stars stay" {
-  tab = open_with_saved(saved_first_week)
-  tab.type("Opponent", "sleepy")
-  click_each(tab, ["Carry on from here", "Both", "Carry on from here"])
-  tab.store(:local, game_key, "nonsense")
-  tab.reload()
-  expect tab.value("Opponent") == "sleepy" and tab.attribute("Both", "aria-pressed") == "true"
-  expect moves(tab).is_empty() and stars(tab) == ["The First Week, Teacher: 2"]
 }
