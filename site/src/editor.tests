@@ -1,4 +1,4 @@
-import test_tabs { BrowserTab, css, open_tab, role, wait }
+import test_tabs { BrowserTab, css, open_tab, wait }
 import ./page_helpers {
   at_rest, caption, cards, choose_term, click_each, has_route, moves, numbers, open_editor,
   open_for_two, put_dates, settings,
@@ -134,16 +134,4 @@ test "the browser asks before a reload, unless the change has been undone" {
   click_each(tab, ["Terms", "Draw a term", "Add a day"])
   tab.reload()
   expect tab.browser_messages() == ["Leave site?"]
-}
-
-test "a card's tip goes away once a change has made it untrue" {
-  tab = open_editor("Copy this term")
-  tab.focus("Steps")
-  tab.hover(css("[aria-label^='Physics']"))
-  wait(1s)
-  expect tab.texts(role(:tooltip))
-    == ["Physics (Fri 5) takes 1 step to rule out, and the class has 2."]
-  tab.press("down")
-  wait(1s)
-  expect tab.value("Steps") == "3" and tab.texts(role(:tooltip)).all(tip => tip.ends_with("has 3."))
 }

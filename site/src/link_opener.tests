@@ -4,7 +4,7 @@ import ./draft { Draft }
 import ./helpers { at }
 import ./page_helpers {
   at_rest, cards, click_each, has_route, is_asking, moves, my_titles, numbers, open_editor,
-  play_a_round, save_as, send, send_the_week_without_zoo, settings, without_site,
+  play_a_round, players, save_as, send, send_the_week_without_zoo, settings, without_site,
 }
 import ./sketch
 import ./terms { Term }
@@ -53,7 +53,7 @@ test "a link keeps the visitor's side and opponent" {
   tab.type("Opponent", "sleepy")
   tab.click("Class")
   paste_link(tab, address)
-  expect tab.texts(css(".nameplate small")) == ["Sleepy computer", "You"]
+  expect players(tab) == ["Sleepy computer", "You"]
   expect cards(tab, "cut_off") == ["Museum"]
 }
 
@@ -83,7 +83,7 @@ test "a link that arrives while carrying on is offered asks instead, with its tw
   paste_link(tab, address)
   expect tab.texts(css("dialog button")) == ["Keep playing", "Start again"]
   tab.click("Start again")
-  expect tab.texts(css(".nameplate small")) == ["You", "Sharp computer"] and not is_asking(tab)
+  expect players(tab) == ["You", "Sharp computer"] and not is_asking(tab)
 }
 
 test "a link that's cut off or breaks the rules says so, asks nothing and changes nothing" {

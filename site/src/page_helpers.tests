@@ -174,3 +174,13 @@ pub fn send_the_week_without_zoo() -> Text {
 }
 
 pub fn carry_on_as(tab: BrowserTab, seat: Str) { click_each(tab, [seat, "Carry on from here"]) }
+
+// This leaves Math, Drama, Band and Physics in a run, against three steps.
+pub fn finish_a_game() -> BrowserTab {
+  tab = open_for_two()
+  click_each(tab, ["Put a date on Math (Mon 1)", "Close Math to Zoo", "Pass", "Buy a step"])
+  tab
+}
+
+// Reads the scoreboard's supplies, round, longest run and steps.
+pub fn figures(tab: BrowserTab) -> List<Text> { tab.texts(css(".supply, .round, .count")) }

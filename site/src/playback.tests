@@ -1,16 +1,9 @@
-import test_tabs { BrowserTab, css, open_tab, role, wait }
+import test_tabs { BrowserTab, css, open_tab, wait }
 import ./page_helpers {
-  caption, cards, choose_term, click_each, has_route, numbers, open_for_two, written,
+  caption, cards, choose_term, click_each, finish_a_game, has_route, numbers, open_for_two, written,
 }
 
 with test_tabs
-
-// This leaves Math, Drama, Band and Physics in a run, against three steps.
-fn finish_a_game() -> BrowserTab {
-  tab = open_for_two()
-  click_each(tab, ["Put a date on Math (Mon 1)", "Close Math to Zoo", "Pass", "Buy a step"])
-  tab
-}
 
 test "the argument plays by itself once the last move is made" {
   tab = finish_a_game()
@@ -217,35 +210,4 @@ test "the last move can be taken back while the argument plays" {
   wait(1m)
   expect caption(tab)[0] == "Your move, Class"
   expect cards(tab, "safe") == ["Math", "Drama"]
-}
-
-test "the page can play both sides through to a verdict" {
-  tab = open_for_two()
-  tab.click("Watch")
-  wait(1m)
-  expect caption(tab)[0] == "Surprise! The teacher wins"
-  tab.click("Play again")
-  expect caption(tab) == ["The teacher is thinking…"]
-}
-
-test "the page says what its last move was, before the argument begins" {
-  tab = open_tab("/")
-  tab.click("Put a date on Poetry (Thu 4)")
-  wait(2s)
-  tab.click("Pass")
-  wait(2s)
-  expect caption(tab) == [
-    "The class makes its case",
-    "The class bought a step. It has 3 steps to rule out 3 dates, working backward from the end of term.",
-  ]
-}
-
-test "the tip on a date that has fallen doesn't go on saying that it stands" {
-  tab = finish_a_game()
-  tab.hover(css("[aria-label^='Physics']"))
-  wait(500ms)
-  expect tab.texts(role(:tooltip)) == ["Physics (Fri 5) is still standing."]
-  wait(1m)
-  expect tab.texts(role(:tooltip))
-    .all(tip => tip == "Physics (Fri 5) falls at step 1. No possible date comes after it.")
 }

@@ -231,7 +231,7 @@ test "a new opponent starts the same term again, and leaves you on your side" {
   expect tab.count(css(".moves li")) == 1
   tab.type("Opponent", "sleepy")
   expect tab.count(css(".moves li")) == 0 and tab.texts(css(".notebook h2")) == ["Parallel Lives"]
-  expect tab.texts(css(".nameplate small")) == ["Sleepy computer", "You"]
+  expect players(tab) == ["Sleepy computer", "You"]
 }
 
 test "a new term has nothing to take back" {

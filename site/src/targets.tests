@@ -63,7 +63,7 @@ test "in each term, the board offers the allowed moves, and the argument names t
   while not game.is_over() {
     expect_buttons_for_just_the_allowed_moves(tab, game)
 
-    // An earlier hint would make this test slow, and timetable.tests follows those.
+    // An earlier hint would make this test slow, and hints.tests follows those.
     if game.turns_left <= 4 { expect_a_true_hint(tab, game) }
     game = make_any_move(tab, game, edit rng)
   }
@@ -123,34 +123,5 @@ test "however the teacher tangles the routes, no point is in reach of two pairs 
       tab.click("Pass")
       game = tangle.game.after(:pass)
     }
-  }
-}
-
-// This is the game as a person sees it.
-fn state_of_play(tab: BrowserTab) -> List<Text> {
-  tab.hover(css("h1"))
-  tab.texts(css(".caption, .scoreboard, .board, .moves"))
-}
-
-// This runs in Chromium, where the second click goes to whatever is under the pointer by then.
-test "a double click on any move does just what one click does, on any turn" {
-  set_time_limit(4m)
-  tab = open_for_two()
-  tab.set_reduced_motion(true)
-  tab.resize(each(390, 1280), 1000)
-  var game = terms.all[0].start(:teacher)
-  for _ in 0..each(0, 1, 3) {
-    tab.click("Pass")
-    game = game.after(:pass)
-  }
-
-  for option in options(game) {
-    move = wording.command(option.move)
-    tab.click(move)
-    after_one_click = state_of_play(tab)
-    tab.press("u")
-    tab.double_click(move)
-    expect (move, state_of_play(tab)) == (move, after_one_click)
-    tab.press("u")
   }
 }

@@ -1,5 +1,5 @@
 import test_tabs { BrowserTab, css, open_tab, role, wait }
-import ./page_helpers { click_each, open_for_two }
+import ./page_helpers { click_each, finish_a_game, has_route, open_editor, open_for_two }
 import ./terms
 
 with test_tabs
@@ -71,4 +71,47 @@ test "a tip goes too if the pointer has moved onto the tip itself" {
   expect tab.count(role(:tooltip)) == 1
   wait(1m)
   expect tab.count(role(:tooltip)) == 0
+}
+
+test "the keyboard finds out how the opponent plays, as the pointer does" {
+  tab = open_tab("/")
+  tab.focus("Watch")
+  tab.press("tab")
+  wait(1s)
+  expect tab.texts(role(:tooltip)) == ["Thinks about your best reply."]
+}
+
+test "the tip on a date that the class has just cut off doesn't go on giving its steps" {
+  tab = open_tab("/")
+  tab.click("Put a date on Poetry (Thu 4)")
+  tab.hover(css("[aria-label^='Poetry']"))
+  wait(500ms)
+  expect tab.texts(role(:tooltip))
+    == ["Poetry (Thu 4) takes 2 steps to rule out, and the class has 2."]
+  wait(5s)
+  expect has_route(tab, "Math to Zoo", "closed")
+  expect tab.texts(role(:tooltip))
+    .all(tip => tip == "Poetry (Thu 4) is cut off: no open way through the term passes it.")
+}
+
+test "a card's tip goes away once a change has made it untrue" {
+  tab = open_editor("Copy this term")
+  tab.focus("Steps")
+  tab.hover(css("[aria-label^='Physics']"))
+  wait(1s)
+  expect tab.texts(role(:tooltip))
+    == ["Physics (Fri 5) takes 1 step to rule out, and the class has 2."]
+  tab.press("down")
+  wait(1s)
+  expect tab.value("Steps") == "3" and tab.texts(role(:tooltip)).all(tip => tip.ends_with("has 3."))
+}
+
+test "the tip on a date that has fallen doesn't go on saying that it stands" {
+  tab = finish_a_game()
+  tab.hover(css("[aria-label^='Physics']"))
+  wait(500ms)
+  expect tab.texts(role(:tooltip)) == ["Physics (Fri 5) is still standing."]
+  wait(1m)
+  expect tab.texts(role(:tooltip))
+    .all(tip => tip == "Physics (Fri 5) falls at step 1. No possible date comes after it.")
 }
