@@ -238,3 +238,12 @@ test "a term that's damaged or against the rules is left out, and costs no other
   save_as(tab, "D")
   expect my_titles(tab) == ["A", "C", "D"]
 }
+
+test "the note that a link is copied goes once another tab has changed its term" {
+  (tab, other) = (open_with_terms(["Monday"]), open_with_terms([]))
+  tab.click("Copy link to Monday")
+  expect tab.is_visible("The link is copied.")
+  other.click("Edit Monday")
+  save_as(other, "Tuesday")
+  expect my_titles(tab) == ["Tuesday"] and not tab.is_visible("The link is copied.")
+}

@@ -184,3 +184,11 @@ pub fn finish_a_game() -> BrowserTab {
 
 // Reads the scoreboard's supplies, round, longest run and steps.
 pub fn figures(tab: BrowserTab) -> List<Text> { tab.texts(css(".supply, .round, .count")) }
+
+// Draws a term that has only a title and no rounds, and plays it.
+pub fn play_with_no_rounds(tab: BrowserTab, title: Str) {
+  click_each(tab, ["Terms", "Draw a term"])
+  tab.type("Rounds", "0")
+  save_as(tab, title)
+  play_mine(tab, title)
+}

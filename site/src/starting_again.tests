@@ -1,5 +1,5 @@
 // These are about choosing a new game, and the question "Start a new game?".
-import test_tabs { BrowserTab, css, open_tab, wait }
+import test_tabs { BrowserTab, css, open_tab, role, wait }
 import ./page_helpers {
   answers, at_rest, caption, carry_on_as, choose_term, click_each, is_asking, moves, open_for_two,
   play_a_round, players,
@@ -240,4 +240,32 @@ test "a new term has nothing to take back" {
   choose_term(tab, "Parallel Lives")
   tab.click("Start again")
   expect tab.is_disabled("Take back") and tab.count(css(".moves li")) == 0
+}
+
+test "the question says what's lost, and what carrying on does if that's on offer" {
+  tab = open_for_two()
+  expect tab.is_disabled("Opponent")
+  tab.click("Pass")
+  choose_term(tab, "Permission Slips")
+  expect tab.texts(css("dialog :is(h2, p)"))
+    == ["Start a new game?", "The moves in this one will be lost."]
+  click_each(tab, ["Keep playing", "Watch"])
+  expect tab.texts(css("dialog :is(h2, p)")) == [
+    "Start a new game?",
+    "If you start again, the moves in this one will be lost. If you carry on, only the players change, and it earns no star.",
+  ]
+}
+
+test "Back declines a pop quiz, and an address that isn't a link brings no complaint" {
+  tab = open_for_two()
+  tab.click("Pass")
+  tab.visit("/#elsewhere")
+  wait(1s)
+  expect tab.count(role(:alert)) == 0
+  choose(tab, :quiz)
+  expect is_asking(tab)
+  tab.back()
+  always(() => not is_asking(tab) and caption(tab)[0] == "Your move, Class", () => wait(5s))
+  expect tab.texts(css(".notebook h2")) == ["The First Week"]
+    and moves(tab) == ["The teacher passed."]
 }
