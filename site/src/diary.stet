@@ -1,6 +1,5 @@
 // The notebook's page during play: the story, a key to the board, and the moves so far.
 import ./play
-import ./terms
 import ./wording
 
 pub view Heading() {
@@ -19,7 +18,7 @@ pub view Heading() {
 
 // Only the six terms have a star to lose.
 pub view StarNote() {
-  if play.has_changed_hands and terms.all.has(play.setup.term) {
+  if play.has_changed_hands and play.setup.term.is_one_of_the_six() {
     <p><b>"This game has changed hands, so it earns no star."</b></p>
   }
 }

@@ -90,7 +90,7 @@ view DayButton(change: Edit) {
 
 view EditorDesk(edit tool: Tool, on.save) {
   <section class="desk" aria-label="Your desk" tabindex="-1">
-    <Setback/>
+    <WhyUnsaved/>
     <div class="captions">
       <div class="caption" role="status">
         <BestPlay current={editing.current}/>
@@ -119,7 +119,7 @@ view EditorDesk(edit tool: Tool, on.save) {
   </section>
 }
 
-view Setback() {
+view WhyUnsaved() {
   live needs = editing.current.needs()
 
   if editing.setback == :browser_refused {

@@ -145,7 +145,7 @@ fn clear_board(chosen: Setup) {
 
 fn remember(chosen: Setup) {
   @saved.change(it => {
-    if terms.all.has(chosen.term) { it.term = chosen.term.title }
+    if chosen.term.is_one_of_the_six() { it.term = chosen.term.title }
     it.seat = chosen.seat
     it.skill = chosen.skill
   })

@@ -61,7 +61,7 @@ pub fn Progress.add(edit self, win: Win) {
 pub fn win_in(sitting: Sitting, game: Game) -> Win? {
   spec setup = sitting.setup
   claim (result is not none)
-    == (setup.seat.has_won(game) and terms.all.has(setup.term) and sitting.handover is none)
+    == (setup.seat.has_won(game) and setup.term.is_one_of_the_six() and sitting.handover is none)
   claim if result is some(win) {
     win == Win { term: setup.term.title, side: game.leader(), skill: setup.skill }
   }
@@ -73,7 +73,7 @@ pub fn win_in(sitting: Sitting, game: Game) -> Win? {
   claim if sitting.has_changed_hands() { result is none }
 
   Setup { term, seat, skill } = sitting.setup
-  if not seat.has_won(game) or not terms.all.has(term) or sitting.has_changed_hands() {
+  if not seat.has_won(game) or not term.is_one_of_the_six() or sitting.has_changed_hands() {
     return none
   }
 
@@ -99,7 +99,7 @@ pub fn Progress.opening(self, left: Sitting?) -> Sitting {
   claim if left is some(game) and game.is_lawful() {
     result == game
   } else {
-    result.moves.is_empty() and terms.all.has(result.setup.term)
+    result.moves.is_empty() and result.setup.term.is_one_of_the_six()
   }
 
   if left is some(game) and game.is_lawful() { return game }

@@ -160,11 +160,13 @@ pub fn Sitting.is_lawful(self) -> Bool {
   }
 
   spec handed_over_at = @handover?.by_person.size else 0
-  spec is_known = terms.all.has(term) or shuffle.is_quiz(term) or is_savable(term)
+  spec is_known = term.is_one_of_the_six() or shuffle.is_quiz(term) or is_savable(term)
   claim result
     == (is_known and handed_over_at <= @moves.size and are_allowed(term.start(favored), @moves))
 
-  if not (terms.all.has(@setup.term) or shuffle.is_quiz(@setup.term) or is_savable(@setup.term)) {
+  if not (@setup.term.is_one_of_the_six()
+      or shuffle.is_quiz(@setup.term)
+      or is_savable(@setup.term)) {
     return false
   }
 

@@ -79,6 +79,15 @@ pub const all: List<Term> = [
 
 pub fn Term.is_drawn(self) -> Bool { @drawing is not none }
 
+pub fn Term.is_one_of_the_six(self) -> Bool {
+  claim result == any listed in all { listed == self }
+
+  // A drawn term never is, even with the title and the calendar of one that is.
+  claim if @drawing is not none { not result }
+
+  all.has(self)
+}
+
 pub fn Term.calendar(self) -> Calendar {
   claim if @drawing is none { result == sketch.draw(@sketch) }
 
