@@ -22,10 +22,10 @@ pub fn make_term(seed: u32) -> Term {
 
   var rng = random.new(seed)
 
-  // allow(may-not-terminate): Many random drawings are good ones, so one soon turns up.
+  // allow(may-not-terminate): Many random sketches are good ones, so one soon turns up.
   loop {
-    drawing = List.filled_by(ways, _ => wander(edit rng)).join(" ")
-    if is_worth_playing(sketch.draw(drawing)) and balanced(drawing) is some(term) { return term }
+    sketched = List.filled_by(ways, _ => wander(edit rng)).join(" ")
+    if is_worth_playing(sketch.draw(sketched)) and balanced(sketched) is some(term) { return term }
   }
 }
 
@@ -37,18 +37,18 @@ pub fn is_quiz(term: Term) -> Bool {
 
   claim if result { sketch.draw(term.sketch).has_a_way() }
 
-  drawn = term.sketch.words().list()
+  words = term.sketch.words().list()
   term == quiz(term.sketch, term.steps)
     and 1 <= term.steps <= days
-    and drawn.size == ways
-    and drawn.join(" ") == term.sketch
-    and drawn.all(way => is_way(way))
+    and words.size == ways
+    and words.join(" ") == term.sketch
+    and words.all(way => is_way(way))
     and sketch.draw(term.sketch).has_a_way()
 }
 
 // Says whether `wander` could have written this.
 fn is_way(way: Str) -> Bool {
-  lanes = way.lower_ascii().bytes.filter_map(letter => "tcea".find(letter))
+  lanes = way.bytes.filter_map(letter => sketch.lane_of(letter))
   way.size == days
     and lanes.size == days
     and lanes[0] == classroom
@@ -60,8 +60,7 @@ fn is_way(way: Str) -> Bool {
 fn wander(edit rng: Rng) -> Text {
   var way = "", lane = classroom
   for day in 0..days {
-    letters = if rng.chance(0.3) { "TCEA" } else { "tcea" }
-    way.push(letters[lane])
+    way.push(sketch.letter_for(lane, rng.chance(0.3)))
     room = max(days - 2 - day, 0)
     lane = (lane + rng.between(-1, 1)).clamp(
       max(classroom - room, 0),
@@ -78,17 +77,17 @@ fn is_worth_playing(calendar: Calendar) -> Bool {
 }
 
 // Gives the class the most steps that the teacher can still beat, if that's at least one.
-fn balanced(drawing: Str) -> Term? {
+fn balanced(sketched: Str) -> Term? {
   claim if result is some(term) { is_balanced(term) }
 
   var solver = Solver(), best: Term? = none
   for steps in 1..days + 1 {
     invariant if best is some(last) {
-      last == quiz(drawing, u8(steps - 1))
+      last == quiz(sketched, u8(steps - 1))
         and if last.start(:teacher) returns game { rightful_winner(game) == :teacher }
     }
 
-    term = quiz(drawing, u8(steps))
+    term = quiz(sketched, u8(steps))
     if solver.winner(term.start(:teacher)) == :class { return best }
     best = term
   }
@@ -96,11 +95,11 @@ fn balanced(drawing: Str) -> Term? {
   none
 }
 
-fn quiz(drawing: Str, steps: u8) -> Term {
+fn quiz(sketched: Str, steps: u8) -> Term {
   Term {
     title: "Pop Quiz",
     moral: "Nobody has seen this calendar before.",
-    sketch: drawing,
+    sketch: sketched,
     rounds: 3,
     dates: 1,
     steps,

@@ -19,13 +19,13 @@ test "every way starts and ends in the classroom, and drifts by one lane at most
   expect calendar.routes().all(route => (route.to.lane - route.from.lane).abs() <= 1)
 }
 
-test "whatever is drawn for a pop quiz is known for one afterward" (seed: u32) {
+test "whatever is sketched for a pop quiz is known for one afterward" (seed: u32) {
   var rng = random.new(seed)
-  drawing = List.filled_by(ways, _ => wander(edit rng)).join(" ")
-  for steps in 1..=days { expect is_quiz(quiz(drawing, u8(steps))) }
+  sketched = List.filled_by(ways, _ => wander(edit rng)).join(" ")
+  for steps in 1..=days { expect is_quiz(quiz(sketched, u8(steps))) }
 }
 
-fn is_quiz_of(drawing: Str, steps: u8) -> Bool { is_quiz(quiz(drawing, steps)) }
+fn is_quiz_of(sketched: Str, steps: u8) -> Bool { is_quiz(quiz(sketched, steps)) }
 
 test is_quiz_of {
   "cTTtTtTC cceaaaeC cccccccc", 2    => true
@@ -46,8 +46,8 @@ test "a pop quiz with any one letter changed is refused, or can be played" (
   letter: Char,
   steps: u8,
 ) {
-  drawing = "cTTtTtTC cceaaaeC cccccccc"
-  index = Int(at) % drawing.size
-  term = quiz("{drawing[..index]}{letter}{drawing[index + 1..]}", steps)
+  sketched = "cTTtTtTC cceaaaeC cccccccc"
+  index = Int(at) % sketched.size
+  term = quiz("{sketched[..index]}{letter}{sketched[index + 1..]}", steps)
   expect not is_quiz(term) or term.start(:class).calendar.days == days
 }
