@@ -15,18 +15,19 @@ import ./keys
 import ./link_opener { LinkOpener }
 import ./notebook { Notebook }
 import ./play
+import ./saves
 import ./shelf
 import ./tips { Tips }
 
 const config = site.Config { base: "./", wasm: ["site/src/heavy"] }
 
-// Only the shelf touches My terms. The other three save the choices, the stars and the game.
+// Only the shelf touches My terms. The other three save the progress and the game.
 claim never uses Storage.set except [
   shelf.save,
   shelf.delete,
-  play.remember,
-  play.finish,
-  play.put_on_board,
+  saves.save_choices,
+  saves.save_win,
+  saves.save_game,
 ]
 
 with Copier = BrowserCopier {}

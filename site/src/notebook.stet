@@ -3,6 +3,7 @@ import ./diary { Diary, Heading, StarNote }
 import ./play
 import ./playback
 import ./reasons { Reasons }
+import ./saves
 
 // A browser scrolls no further than it can.
 const far_down = 100_000
@@ -15,7 +16,7 @@ pub view Notebook() {
   }
 
   <section id="notebook" class="notebook" aria-label="Notebook" tabindex="0">
-    if play.is_unsaved {
+    if saves.is_game_unsaved {
       <p class="unsaved" role="alert">
         <b>"This game couldn't be saved, so a reload would lose it."</b>
       </p>

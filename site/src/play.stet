@@ -1,5 +1,4 @@
 // The game that's on the board, and who plays it.
-import storage
 import worker
 import widgets/dialog
 import ./editing
@@ -7,7 +6,8 @@ import ./game { Move }
 import ./heavy
 import ./opponent { Skill }
 import ./playback
-import ./progress { Progress, read_progress, win_in }
+import ./progress { win_in }
+import ./saves
 import ./seat { Seat, holds }
 import ./sitting { Setup, Sitting }
 import ./terms { Term }
@@ -19,15 +19,8 @@ pub const new_game_question = "Start a new game?"
 
 pub type Hint = thinking | play(Move) | hopeless
 
-live saved = storage.slot("exam-nobody-expects", Progress {}, from_text: read_progress)
-pub live report_card = @saved.value
-
-// The game is saved apart from the stars, so that a damaged one can't take them with it. It's read
-// only as the page opens, so each tab goes on with its own.
-live saved_game = storage.slot<Sitting?>("exam-nobody-expects-game", none, shows_notice: false)
-pub live is_unsaved = @saved_game.has_failed
-
-var on_board = @report_card.opening(@saved_game.value)
+// The saved game is read only as the page opens, so each tab goes on with its own.
+var on_board = saves.progress.opening(saves.latest_game)
 
 pub live setup = @on_board.setup
 pub live played = @on_board.transcript()
@@ -132,30 +125,22 @@ pub fn start_again() {
 pub fn carry_on() {
   chosen = @proposed.take() else return
   put_on_board(@on_board.carried_on(chosen.seat, chosen.skill))
-  remember(chosen)
+  saves.save_choices(chosen)
 }
 
 fn clear_board(chosen: Setup) {
   put_on_board(Sitting { setup: chosen, moves: [] })
-  remember(chosen)
+  saves.save_choices(chosen)
 
   // With no rounds, the argument starts at once.
   if @current.is_over() { finish() }
-}
-
-fn remember(chosen: Setup) {
-  @saved.change(it => {
-    if chosen.term.is_one_of_the_six() { it.term = chosen.term.title }
-    it.seat = chosen.seat
-    it.skill = chosen.skill
-  })
 }
 
 pub fn start_term(term: Term) { start(Setup { ..@setup, term }) }
 
 // A term with no rounds can't stand in for the quiz, since its argument would start.
 pub fn start_pop_quiz() {
-  term = if @setup.term.rounds > 0 { @setup.term } else { @report_card.opening(none).setup.term }
+  term = if @setup.term.rounds > 0 { @setup.term } else { saves.progress.opening(none).setup.term }
   start(Setup { ..@setup, term }, is_quiz: true)
 }
 
@@ -200,12 +185,12 @@ fn add(move: Move) {
 
 fn finish() {
   playback.open(@current)
-  if win_in(@on_board, @current) is some(win) { @saved.change(it => it.add(win)) }
+  if win_in(@on_board, @current) is some(win) { saves.save_win(win) }
 }
 
 fn put_on_board(take changed: Sitting) {
   @on_board = changed
-  @saved_game.set(@on_board)
+  saves.save_game(@on_board)
   clear_marks()
 }
 

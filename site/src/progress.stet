@@ -1,4 +1,4 @@
-// What's kept in the browser between visits: the wins, and the latest choices.
+// A player's progress is their wins and their latest choices, which are kept between visits.
 import json { Json }
 import ./game { Game, Side }
 import ./opponent { Skill }
@@ -21,7 +21,7 @@ Progress is Json
 
 // Reads what's saved, which may be damaged. It gives none only if that's no JSON object at all.
 pub fn read_progress(text: Str) -> Progress? {
-  // A record that's whole is read exactly as it was saved.
+  // Progress that's undamaged is read exactly as it was saved.
   claim every saved: Progress {
     if json.spells(text, saved) { result == saved }
   }
@@ -31,9 +31,9 @@ pub fn read_progress(text: Str) -> Progress? {
 
 // Reads each win and each choice by itself. One that can't be read is as on a first visit.
 fn salvage(text: Str) -> Progress {
-  record = json.parse_with(text, json.Options { allow_duplicates: true, keep_deeper_raw: true })
+  document = json.parse_with(text, json.Options { allow_duplicates: true, keep_deeper_raw: true })
   var found = Progress {}
-  for member in record.root().entries() {
+  for member in document.root().entries() {
     match member.name {
       "wins" => for item in member.value.as_list() else continue {
         found.wins.push(read_part<Win>(item) else continue)

@@ -8,6 +8,7 @@ import ./layout { Layout }
 import ./my_terms { MyTerms }
 import ./opponent { Skill }
 import ./play
+import ./saves
 import ./terms { Term }
 import ./wording
 
@@ -63,7 +64,7 @@ pub view TermTile(term: Term, ...button) {
     <b>{term.title}</b>
     <small>"{term.calendar().days} days, {Int(term.rounds).with_noun("round", "rounds")}"</small>
     for side in Side.all if not term.is_drawn() {
-      earned = play.report_card.stars(term, side)
+      earned = saves.progress.stars(term, side)
       <span class="record">
         {wording.side_name(side)}
         <span class="stars" role="img" aria-label={earned.with_noun("star", "stars")}>
