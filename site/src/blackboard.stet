@@ -1,5 +1,6 @@
 // Puts the game or its argument on the board, laid out to suit the window.
 import ./board { Board }
+import ./hints
 import ./layout { Layout }
 import ./play
 import ./playback
@@ -38,9 +39,9 @@ pub view Blackboard() {
   }
 
   task show_hint {
-    restart on play.hint
+    restart on hints.current
 
-    if play.hint is some(:play(_)) { Window.scroll_into_view("hint") }
+    if hints.current is some(:play(_)) { Window.scroll_into_view("hint") }
   }
 
   <section class="blackboard">

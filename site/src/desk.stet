@@ -1,6 +1,7 @@
 // The bar under the board, which says what to do and has the buttons for it.
 import icons { Icon }
 import ./game { Move }
+import ./hints
 import ./play
 import ./playback
 import ./seat { lone_side }
@@ -136,12 +137,12 @@ view Preview(move: Move) {
 }
 
 view Advice() {
-  match play.hint {
+  match hints.current {
     none => {
       <h2>"Your move, {wording.side_name(play.current.mover())}"</h2>
       <p><LastMove/>{wording.advice(play.current)}</p>
     }
-    some(:thinking) => <h2 class="thinking">"Looking ahead…"</h2>
+    some(:thinking(_)) => <h2 class="thinking">"Looking ahead…"</h2>
     some(:play(move)) => {
       <h2>"Hint: {wording.command(move)}"</h2>
       <p>"After that you can force a win, whatever the other side does."</p>
@@ -161,8 +162,8 @@ view LastMove() {
 
 view MoveButton(move: Move, ...button) {
   <button
-    id={if play.hint == :play(move) { "hint" } else { none }}
-    class.hinted={play.hint == :play(move)}
+    id={if hints.current == :play(move) { "hint" } else { none }}
+    class.hinted={hints.current == :play(move)}
     disabled={play.current.refusal(move) is not none}
     on.pointerenter={play.consider(move)}
     on.pointerleave={play.stop_considering(move)}

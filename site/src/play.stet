@@ -4,6 +4,7 @@ import widgets/dialog
 import ./editing
 import ./game { Move }
 import ./heavy
+import ./hints
 import ./opponent { Skill }
 import ./playback
 import ./progress { win_in }
@@ -17,8 +18,6 @@ const pause_to_think = 1200ms
 
 pub const new_game_question = "Start a new game?"
 
-pub type Hint = thinking | play(Move) | hopeless
-
 // The saved game is read only as the page opens, so each tab goes on with its own.
 var on_board = saves.progress.opening(saves.latest_game)
 
@@ -28,7 +27,6 @@ pub live current = @played.position()
 
 // This is the move that the pointer or the focus is on.
 pub var considered: Move? = none
-pub var hint: Hint? = none
 pub var is_making_quiz = false
 
 // This has the side and opponent that were chosen, while the page asks what to do with the game.
@@ -75,14 +73,6 @@ task take_pages_turn {
 
   // If a worker can't be loaded, the page does the thinking itself.
   add(await worker.run(() => heavy.choose(so_far, skill)) else heavy.choose(so_far, skill))
-}
-
-task find_hint {
-  run while @hint == :thinking
-
-  so_far = @played
-  found = await worker.run(() => heavy.winning_move(so_far)) else heavy.winning_move(so_far)
-  @hint = if found is some(move) { :play(move) } else { :hopeless }
 }
 
 // For a pop quiz, the chosen term stands in until the quiz has been made.
@@ -153,7 +143,7 @@ pub fn rehearse() {
 pub fn ask_for_hint() {
   if not @is_persons_turn { return }
   @considered = none
-  @hint = :thinking
+  hints.ask(@played)
 }
 
 pub fn consider(move: Move) { @considered = move }
@@ -196,6 +186,6 @@ fn put_on_board(take changed: Sitting) {
 
 fn clear_marks() {
   @considered = none
-  @hint = none
+  hints.clear()
   playback.close()
 }

@@ -2,6 +2,7 @@
 import icons { Icon }
 import ./board { Outline }
 import ./game { Game, Move }
+import ./hints
 import ./layout { Layout, Point, card_height, card_width }
 import ./play
 import ./wording
@@ -50,10 +51,10 @@ fn is_offered(position: Game, move: Move) -> Bool {
 
 view Target(move: Move, at: Point, is_allowed: Bool, children: view()) {
   <g
-    id={if play.hint == :play(move) { "hint" } else { none }}
+    id={if hints.current == :play(move) { "hint" } else { none }}
     class="target"
     class.refused={not is_allowed}
-    class.hinted={play.hint == :play(move)}
+    class.hinted={hints.current == :play(move)}
     class.considered={play.considered == move}
     transform="translate({at.text()})"
     role="button"
