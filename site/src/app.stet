@@ -2,7 +2,7 @@ import icons { Icon }
 import site
 import widgets/dialog
 import widgets/shortcuts
-import ./choices { Choices, HandoverQuestion }
+import ./choices { Choices }
 import ./blackboard { Blackboard }
 import ./scoreboard { Scoreboard }
 import ./timetable { Timetable }
@@ -13,8 +13,9 @@ import ./editor { Editor }
 import ./help { Help }
 import ./keys
 import ./link_opener { LinkOpener }
+import ./new_game
+import ./new_game_question { NewGameQuestion }
 import ./notebook { Notebook }
-import ./play
 import ./saves
 import ./shelf
 import ./tips { Tips }
@@ -97,7 +98,7 @@ view Page() {
       <Timetable just_saved={@just_saved} on.close={close_dialogs()}/>
     }
     if @shows_help { <Help on.close={@shows_help = false}/> }
-    if play.is_offering_handover { <HandoverQuestion/> }
+    if new_game.is_asking { <NewGameQuestion/> }
     <dialog.ConfirmDialog/>
     <Tips/>
   </div>

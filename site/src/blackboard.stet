@@ -6,6 +6,7 @@ import ./play
 import ./playback
 import ./scene
 import ./targets { Ripple, Targets }
+import ./turns
 
 // This is the width at which the style sheets change to a phone's layout.
 const phone_width = "(max-width: 44rem)"
@@ -49,7 +50,7 @@ pub view Blackboard() {
       if play.played.moves.last() is some(move) {
         <Ripple key={play.played.moves.size} move={move} grid={@grid}/>
       }
-      if play.is_persons_turn { <Targets position={play.current} grid={@grid}/> }
+      if turns.is_persons_turn { <Targets position={play.current} grid={@grid}/> }
     </Board>
   </section>
 }

@@ -2,9 +2,12 @@
 import icons { Icon }
 import ./game { Move }
 import ./hints
+import ./new_game
 import ./play
 import ./playback
+import ./pop_quiz
 import ./seat { lone_side }
+import ./turns
 import ./wording
 
 pub view Desk() {
@@ -26,7 +29,7 @@ pub view Desk() {
           <Prompt/>
         }
       </div>
-      if play.is_persons_turn { <Spacers/> }
+      if turns.is_persons_turn { <Spacers/> }
     </div>
     <div class="buttons">
       if playback.current is none { <TurnButtons/> } else { <ArgumentButtons/> }
@@ -36,15 +39,15 @@ pub view Desk() {
 
 view TurnButtons() {
   <div class="row">
-    if play.is_persons_turn {
+    if turns.is_persons_turn {
       if play.current.mover() == :class { <MoveButton move={:buy_step} class="primary"/> }
       <MoveButton move={:pass}/>
     }
     <TakeBack/>
   </div>
-  if play.is_persons_turn {
+  if turns.is_persons_turn {
     <div class="row">
-      <button class="ghost" on.click={play.ask_for_hint()}>
+      <button class="ghost" on.click={turns.ask_for_hint()}>
         <Icon name={icons.lightbulb}/>"Hint"
       </button>
       <button class="ghost" data-tip="Hear the argument as things stand" on.click={play.rehearse()}>
@@ -86,7 +89,7 @@ view ArgumentButtons() {
       <button class="primary" on.click={playback.close()}>"Back to the game"</button>
     } else {
       <TakeBack/>
-      <button on.click={play.start(play.setup)}>"Play again"</button>
+      <button on.click={new_game.choose(:term(play.setup.term))}>"Play again"</button>
       if play.has_won and playback.is_at_verdict { <Onward/> }
     }
   </div>
@@ -100,9 +103,9 @@ view Result() {
 
 view Onward() {
   if play.setup.term.next() is some(term) {
-    <button class="primary" on.click={play.start_term(term)}>"Next term"</button>
+    <button class="primary" on.click={new_game.choose(:term(term))}>"Next term"</button>
   } else {
-    <button class="primary" on.click={play.start_pop_quiz()}>"Pop quiz"</button>
+    <button class="primary" on.click={new_game.choose(:pop_quiz)}>"Pop quiz"</button>
   }
 }
 
@@ -111,9 +114,9 @@ view Control(label: Str, icon: icons.Drawing, ...button) {
 }
 
 view Prompt() {
-  if play.is_making_quiz {
+  if pop_quiz.is_being_made {
     <h2 class="thinking">"Drawing up a calendar…"</h2>
-  } else if play.is_pages_turn {
+  } else if turns.is_pages_turn {
     <h2 class="thinking">"The {play.current.mover().name} is thinking…"</h2>
   } else if play.considered is some(move) {
     <Preview move={move}/>
@@ -169,7 +172,7 @@ view MoveButton(move: Move, ...button) {
     on.pointerleave={play.stop_considering(move)}
     on.focus={play.consider(move)}
     on.blur={play.stop_considering(move)}
-    on.click={play.click(move, event.click_count)}
+    on.click={turns.click(move, event.click_count)}
     ...
   >
     {wording.command(move)}

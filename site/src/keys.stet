@@ -3,6 +3,7 @@ import widgets/shortcuts { Command }
 import ./editing
 import ./play
 import ./playback
+import ./turns
 
 pub type Shortcut = take_back | hint | previous | next
 
@@ -28,7 +29,7 @@ pub fn perform(shortcut: Shortcut) {
   if editing.is_open { return }
   match shortcut {
     :take_back => play.take_back()
-    :hint => play.ask_for_hint()
+    :hint => turns.ask_for_hint()
     :previous => playback.step_back()
     :next => playback.step_forward()
   }

@@ -2,7 +2,7 @@
 import router
 import ./editing
 import ./link
-import ./play
+import ./new_game
 
 pub view LinkOpener(on.arrive) {
   var is_refused = false
@@ -19,8 +19,8 @@ pub view LinkOpener(on.arrive) {
     on.arrive()
     if @is_refused { Window.scroll_into_view("refused-link") }
     if found is some(term) and await editing.try_to_leave() {
-      play.start_term(term)
-      await until not play.start.running
+      new_game.choose(:term(term))
+      await until not new_game.is_asking
     }
 
     // It has been answered, so a reload mustn't open it again.

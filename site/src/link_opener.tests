@@ -143,3 +143,20 @@ test "a link that can't be copied is shown" with Copier = RefusingCopier {} {
   shown = tab.value("It couldn't be copied, so here it is:")
   expect open_tab(without_site(shown), browser: "pupil").texts(css(".notebook h2")) == ["Mine"]
 }
+
+test "once a link has closed the editor or a dialog, its question leaves the focus on their button" {
+  set_time_limit(120s)
+  tab = play_a_round()
+  labels = each(
+    ["Terms", "Draw a term", "Add a day"][..],
+    ["Terms", "Draw a term"][..],
+    ["Terms"][..],
+    ["How to play"][..],
+  )
+  click_each(tab, labels)
+  paste_link(tab, the_classic)
+  if labels.has("Add a day") { tab.click("Leave") }
+  wait(1s)
+  tab.click(each("Keep playing", "Start again"))
+  expect tab.is_focused(labels[0])
+}

@@ -6,7 +6,7 @@ import ./copier { Copier }
 import ./draft { Draft }
 import ./editing
 import ./link
-import ./play
+import ./new_game
 import ./shelf { Kept, Obstacle }
 import ./timetable { TermTile }
 
@@ -69,7 +69,7 @@ pub view MyTerms(just_saved: Text?, on.close) {
             term={kept.term}
             autofocus={just_saved == kept.id}
             on.click={
-              play.start_term(kept.term)
+              new_game.choose(:term(kept.term))
               on.close()
             }
           />

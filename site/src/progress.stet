@@ -94,6 +94,13 @@ pub fn Progress.stars(self, term: Term, side: Side) -> Int {
     else 0
 }
 
+// Gives whichever of the six was chosen last, or else the first.
+pub fn Progress.latest_term(self) -> Term {
+  claim result.is_one_of_the_six()
+
+  terms.all.first_where(term => term.title == @term) else terms.all[0]
+}
+
 // Gives the game to open the page with: the one that was left, or else a new one.
 pub fn Progress.opening(self, left: Sitting?) -> Sitting {
   claim if left is some(game) and game.is_lawful() {
@@ -103,6 +110,5 @@ pub fn Progress.opening(self, left: Sitting?) -> Sitting {
   }
 
   if left is some(game) and game.is_lawful() { return game }
-  term = terms.all.first_where(term => term.title == @term) else terms.all[0]
-  Sitting { setup: Setup { term, seat: @seat, skill: @skill }, moves: [] }
+  Sitting { setup: Setup { term: @latest_term(), seat: @seat, skill: @skill }, moves: [] }
 }

@@ -2,7 +2,7 @@
 import test_tabs { BrowserTab, css, open_tab, role, wait }
 import ./page_helpers {
   answers, at_rest, caption, carry_on_as, choose_term, click_each, is_asking, moves, open_for_two,
-  play_a_round, players,
+  play_a_round, play_mine, players, save_as,
 }
 
 with test_tabs
@@ -268,4 +268,13 @@ test "Back declines a pop quiz, and an address that isn't a link brings no compl
   always(() => not is_asking(tab) and caption(tab)[0] == "Your move, Class", () => wait(5s))
   expect tab.texts(css(".notebook h2")) == ["The First Week"]
     and moves(tab) == ["The teacher passed."]
+}
+
+test "after a term that's just been saved is chosen, the question leaves the focus on Terms" {
+  tab = play_a_round()
+  click_each(tab, ["Terms", "Draw a term"])
+  save_as(tab, "Mine")
+  play_mine(tab, "Mine")
+  tab.click(each("Keep playing", "Start again"))
+  expect tab.is_focused("Terms")
 }

@@ -5,6 +5,7 @@ import ./game { Game, Move }
 import ./hints
 import ./layout { Layout, Point, card_height, card_width }
 import ./play
+import ./turns
 import ./wording
 
 pub view Targets(position: Game, grid: Layout) {
@@ -64,9 +65,9 @@ view Target(move: Move, at: Point, is_allowed: Bool, children: view()) {
     on.pointerleave={play.stop_considering(move)}
     on.focus={play.consider(move)}
     on.blur={play.stop_considering(move)}
-    on.click={play.click(move, event.click_count)}
-    on.keydown.enter={play.make(move)}
-    on.keydown.space.prevent={play.make(move)}
+    on.click={turns.click(move, event.click_count)}
+    on.keydown.enter={turns.make(move)}
+    on.keydown.space.prevent={turns.make(move)}
   >
     children()
   </g>

@@ -6,6 +6,7 @@ import ./editing
 import ./game { Side }
 import ./layout { Layout }
 import ./my_terms { MyTerms }
+import ./new_game
 import ./opponent { Skill }
 import ./play
 import ./saves
@@ -33,7 +34,7 @@ pub view Timetable(just_saved: Text?, on.close) {
         <TermTile
           term={term}
           on.click={
-            play.start_term(term)
+            new_game.choose(:term(term))
             on.close()
           }
         />
@@ -42,7 +43,7 @@ pub view Timetable(just_saved: Text?, on.close) {
     <div class="row new-terms">
       <button
         on.click={
-          play.start_pop_quiz()
+          new_game.choose(:pop_quiz)
           on.close()
         }
       >

@@ -1,4 +1,4 @@
 /* Three answers don't fit across a phone. */
 @media (max-width: 30rem) {
-  .confirm-buttons { display: grid; grid-template-columns: 1fr }
+  .three-answers { display: grid; grid-template-columns: 1fr }
 }
