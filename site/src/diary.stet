@@ -2,29 +2,7 @@
 import ./play
 import ./wording
 
-pub view Heading() {
-  <h2>{play.setup.term.title}</h2>
-  <p>
-    <i>
-      if play.setup.term.is_drawn() {
-        "This term was drawn by hand. No win is promised, and it earns no stars."
-      } else {
-        {play.setup.term.moral}
-      }
-    </i>
-  </p>
-  <StarNote/>
-}
-
-// Only the six terms have a star to lose.
-pub view StarNote() {
-  if play.has_changed_hands and play.setup.term.is_one_of_the_six() {
-    <p><b>"This game has changed hands, so it earns no star."</b></p>
-  }
-}
-
 pub view Diary() {
-  <Heading/>
   if play.played.moves.size < 2 {
     <h3>"“There will be a surprise exam.”"</h3>
     <p>

@@ -1,5 +1,6 @@
-// The notebook beside the board.
-import ./diary { Diary, Heading, StarNote }
+// The notebook beside the board. It shows the diary or the reasons, and places the notes round
+// them.
+import ./diary { Diary }
 import ./play
 import ./playback
 import ./reasons { Reasons }
@@ -21,14 +22,35 @@ pub view Notebook() {
         <b>"This game couldn't be saved, so a reload would lose it."</b>
       </p>
     }
-
-    // A term with no rounds has no diary to give its title.
-    if play.setup.term.rounds == 0 { <header><Heading/></header> }
     if playback.current is some(showing) {
+      // A term with no rounds goes straight to its argument, so its title has to show here.
+      if play.setup.term.rounds == 0 { <header><TermHeading/></header> }
       <Reasons showing={showing}/>
-      <footer><StarNote/></footer>
+      <footer><NoStarNote/></footer>
     } else {
+      <TermHeading/>
+      <NoStarNote/>
       <Diary/>
     }
   </section>
+}
+
+view TermHeading() {
+  <h2>{play.setup.term.title}</h2>
+  <p>
+    <i>
+      if play.setup.term.is_drawn() {
+        "This term was drawn by hand. No win is promised, and it earns no stars."
+      } else {
+        {play.setup.term.moral}
+      }
+    </i>
+  </p>
+}
+
+// Only the six terms have a star to lose.
+view NoStarNote() {
+  if play.has_changed_hands and play.setup.term.is_one_of_the_six() {
+    <p><b>"This game has changed hands, so it earns no star."</b></p>
+  }
 }
