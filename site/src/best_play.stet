@@ -1,5 +1,6 @@
 // The editor's line that says how many steps the class needs.
 import worker
+import ./desk_frame { Thinking }
 import ./draft { Draft }
 import ./heavy
 import ./terms { Term }
@@ -31,6 +32,6 @@ pub view BestPlay(current: Draft) {
       }
     </h2>
   } else {
-    <h2 class="thinking">"Working out what the class needs…"</h2>
+    <Thinking>"Working out what the class needs…"</Thinking>
   }
 }

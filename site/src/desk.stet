@@ -1,6 +1,8 @@
 // The bar under the board, which says what to do and has the buttons for it.
 import icons { Icon }
+import ./desk_frame { DeskFrame, Spacer, Thinking }
 import ./game { Move }
+import ./hearing { Hearing }
 import ./hints
 import ./new_game
 import ./play
@@ -11,30 +13,35 @@ import ./turns
 import ./wording
 
 pub view Desk() {
-  <section class="desk" aria-label="Your desk" tabindex="-1">
-    <div class="captions">
-      <div class="caption" role="status">
-        if playback.current is some(showing) {
-          (headline, detail) = showing.caption()
-          <h2>
-            if not play.current.is_over() { <span class="rehearsal">"Rehearsal: "</span> }
-            "{headline} "
-            if playback.is_at_verdict and play.current.is_over() { <Result/> }
-          </h2>
-          <p>
-            if playback.is_at_start and play.current.is_over() { <LastMove/> }
-            {detail}
-          </p>
-        } else {
-          <Prompt/>
-        }
-      </div>
+  <DeskFrame>
+    view caption() {
+      if playback.current is some(showing) {
+        <ArgumentCaption showing={showing}/>
+      } else {
+        <Prompt/>
+      }
+    }
+    view spacers() {
       if turns.is_persons_turn { <Spacers/> }
-    </div>
-    <div class="buttons">
+    }
+    view buttons() {
       if playback.current is none { <TurnButtons/> } else { <ArgumentButtons/> }
-    </div>
-  </section>
+    }
+  </DeskFrame>
+}
+
+view ArgumentCaption(showing: Hearing) {
+  (headline, detail) = showing.caption()
+
+  <h2>
+    if not play.current.is_over() { <span class="rehearsal">"Rehearsal: "</span> }
+    "{headline} "
+    if playback.is_at_verdict and play.current.is_over() { <Result/> }
+  </h2>
+  <p>
+    if playback.is_at_start and play.current.is_over() { <LastMove/> }
+    {detail}
+  </p>
 }
 
 view TurnButtons() {
@@ -115,9 +122,9 @@ view Control(label: Str, icon: icons.Drawing, ...button) {
 
 view Prompt() {
   if pop_quiz.is_being_made {
-    <h2 class="thinking">"Drawing up a calendar…"</h2>
+    <Thinking>"Drawing up a calendar…"</Thinking>
   } else if turns.is_pages_turn {
-    <h2 class="thinking">"The {play.current.mover().name} is thinking…"</h2>
+    <Thinking>"The {play.current.mover().name} is thinking…"</Thinking>
   } else if play.considered is some(move) {
     <Preview move={move}/>
   } else {
@@ -125,12 +132,12 @@ view Prompt() {
   }
 }
 
-// These lie unseen under the caption, so the desk is as tall as its tallest caption needs. A
-// preview that resized it would move a button out from under the pointer.
+// These keep the desk as tall as its tallest caption needs. A preview that resized it would move a
+// button out from under the pointer.
 view Spacers() {
-  <div class="spacer"><Advice/></div>
+  <Spacer><Advice/></Spacer>
   for index, move in play.current.tries() key index {
-    <div class="spacer"><Preview move={move}/></div>
+    <Spacer><Preview move={move}/></Spacer>
   }
 }
 
@@ -145,7 +152,7 @@ view Advice() {
       <h2>"Your move, {wording.side_name(play.current.mover())}"</h2>
       <p><LastMove/>{wording.advice(play.current)}</p>
     }
-    some(:thinking(_)) => <h2 class="thinking">"Looking ahead…"</h2>
+    some(:thinking(_)) => <Thinking>"Looking ahead…"</Thinking>
     some(:play(move)) => {
       <h2>"Hint: {wording.command(move)}"</h2>
       <p>"After that you can force a win, whatever the other side does."</p>

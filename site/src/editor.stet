@@ -3,6 +3,7 @@ import icons { Icon }
 import ./best_play { BestPlay }
 import ./blackboard { window_shape }
 import ./board { Board }
+import ./desk_frame { DeskFrame, Spacer }
 import ./draft { Draft, max_rounds, max_steps, max_supply }
 import ./edit_targets { EditTargets }
 import ./editing
@@ -89,20 +90,20 @@ view DayButton(change: Edit) {
 }
 
 view EditorDesk(edit tool: Tool, on.save) {
-  <section class="desk" aria-label="Your desk" tabindex="-1">
-    <WhyUnsaved/>
-    <div class="captions">
-      <div class="caption" role="status">
-        <BestPlay current={editing.current}/>
-        <p>{@tool.advice}</p>
-      </div>
-      // This holds room for the longest caption, so that an answer's arrival moves no button.
-      <div class="spacer">
+  <DeskFrame alert={WhyUnsaved}>
+    view caption() {
+      <BestPlay current={editing.current}/>
+      <p>{@tool.advice}</p>
+    }
+
+    // This holds room for the longest caption, so that an answer's arrival moves no button.
+    view spacers() {
+      <Spacer>
         <h2>{wording.best_play(max_steps)}</h2>
         <p>{Tool.routes.advice}</p>
-      </div>
-    </div>
-    <div class="buttons">
+      </Spacer>
+    }
+    view buttons() {
       <div class="segmented" role="group" aria-label="What to change">
         for choice in Tool.all {
           <button aria-pressed={choice == @tool} on.click={@tool = choice}>{choice.label}</button>
@@ -115,8 +116,8 @@ view EditorDesk(edit tool: Tool, on.save) {
         <button on.click={editing.leave()}>"Close"</button>
         <button class="primary" on.click={on.save()}>"Save"</button>
       </div>
-    </div>
-  </section>
+    }
+  </DeskFrame>
 }
 
 view WhyUnsaved() {

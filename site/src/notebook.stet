@@ -1,5 +1,4 @@
-// The notebook beside the board. It shows the diary or the reasons, and places the notes round
-// them.
+// The notebook beside the board. It shows the diary or the reasons, with the notes round them.
 import ./diary { Diary }
 import ./play
 import ./playback
