@@ -8,7 +8,7 @@ import ./editing
 import ./link
 import ./new_game
 import ./shelf { Kept, Obstacle }
-import ./timetable { TermTile }
+import ./term_tile { TermTile }
 
 data Shared { kept: Kept, address: Text, is_copied: Bool }
 

@@ -3,15 +3,11 @@ import icons { Icon }
 import widgets/dialog
 import ./draft { Draft }
 import ./editing
-import ./game { Side }
-import ./layout { Layout }
 import ./my_terms { MyTerms }
 import ./new_game
-import ./opponent { Skill }
 import ./play
-import ./saves
-import ./terms { Term }
-import ./wording
+import ./term_tile { TermTile }
+import ./terms
 
 pub view Timetable(just_saved: Text?, on.close) {
   fn draw(start: Draft) {
@@ -57,36 +53,4 @@ pub view Timetable(just_saved: Text?, on.close) {
     </div>
     <MyTerms just_saved={just_saved} on.close={on.close()}/>
   </dialog.Dialog>
-}
-
-pub view TermTile(term: Term, ...button) {
-  <button class="plain term" aria-current={term == play.setup.term} ...>
-    <Thumbnail term={term}/>
-    <b>{term.title}</b>
-    <small>"{term.calendar().days} days, {Int(term.rounds).with_noun("round", "rounds")}"</small>
-    for side in Side.all if not term.is_drawn() {
-      earned = saves.progress.stars(term, side)
-      <span class="record">
-        {wording.side_name(side)}
-        <span class="stars" role="img" aria-label={earned.with_noun("star", "stars")}>
-          for skill in Skill.all {
-            <Icon name={icons.star} class.earned={skill.stars <= earned}/>
-          }
-        </span>
-      </span>
-    }
-  </button>
-}
-
-view Thumbnail(term: Term) {
-  live calendar = term.calendar()
-  live grid = Layout { days: @calendar.days, is_tall: false }
-
-  <svg class="thumbnail" viewBox="0 20 {@grid.size().text()}" aria-hidden="true">
-    for index, route in @calendar.routes() key index { <path d={@grid.path(route)}/> }
-    for spot in @calendar.stops() key spot.index() {
-      center = @grid.center(spot)
-      <circle class.date={@calendar.cell(spot) == :date} cx={center.x} cy={center.y} r="30"/>
-    }
-  </svg>
 }
