@@ -1,6 +1,4 @@
 .help { width: min(44rem, 100vw - 1.5rem); max-width: none; font-size: 0.9375rem }
-header { display: flex; align-items: center; justify-content: space-between }
-h2 { margin: 0; font-size: 1.5rem }
 h3 { font-size: 1.0625rem }
 
 figure { display: grid; justify-items: center; gap: 0.5rem; margin-inline: 0; padding: 0.875rem; color: var(--chalk); background: var(--slate); border-radius: 10px }

@@ -1,21 +1,14 @@
 // The dialog that explains the paradox and the rules.
-import icons { Icon }
-import widgets/dialog
 import widgets/shortcuts
 import ./argument { argue }
 import ./keys
 import ./names { day_name }
 import ./sketch
+import ./titled_dialog { TitledDialog }
 import ./wording
 
 pub view Help(on.close) {
-  <dialog.Dialog class="help" aria-label="How to play" on.close={on.close()}>
-    <header>
-      <h2>"How to play"</h2>
-      <button class="ghost icon" aria-label="Close" on.click={on.close()}>
-        <Icon name={icons.x}/>
-      </button>
-    </header>
+  <TitledDialog class="help" title="How to play" on.close={on.close()}>
     <p>
       "A teacher promises an exam that nobody will see coming. It can't be on Friday, says the class, since by then no other day is left. That makes Thursday the last day, so it can't be on Thursday either. But real pupils can only manage so many steps."
     </p>
@@ -53,7 +46,7 @@ pub view Help(on.close) {
       " from Terms, with “Draw a term”, or with “Copy this term” to start from the one on the board. The editor says how many steps the class needs. Save it to play it, or to copy a link for your class. A drawn term earns no stars."
     </p>
     <shortcuts.Sheet class="wide-only" commands={keys.commands}/>
-  </dialog.Dialog>
+  </TitledDialog>
 }
 
 // This is the paradox as it's usually told, worked out by the same code as the game.

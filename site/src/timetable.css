@@ -1,6 +1,3 @@
 .timetable { width: min(52rem, 100vw - 1.5rem); max-width: none }
-header { display: flex; align-items: center; justify-content: space-between }
-h2 { margin: 0; font-size: 1.5rem }
-
 .terms { display: grid; grid-template-columns: repeat(auto-fill, minmax(min(13rem, 40%), 1fr)); gap: 0.75rem }
 .new-terms button { flex: auto }

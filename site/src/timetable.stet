@@ -1,6 +1,5 @@
 // The dialog in which to choose a term.
 import icons { Icon }
-import widgets/dialog
 import ./draft { Draft }
 import ./editing
 import ./my_terms { MyTerms }
@@ -8,6 +7,7 @@ import ./new_game
 import ./play
 import ./term_tile { TermTile }
 import ./terms
+import ./titled_dialog { TitledDialog }
 
 pub view Timetable(just_saved: Text?, on.close) {
   fn draw(start: Draft) {
@@ -15,13 +15,7 @@ pub view Timetable(just_saved: Text?, on.close) {
     on.close()
   }
 
-  <dialog.Dialog class="timetable" aria-label="Choose a term" on.close={on.close()}>
-    <header>
-      <h2>"Choose a term"</h2>
-      <button class="ghost icon" aria-label="Close" on.click={on.close()}>
-        <Icon name={icons.x}/>
-      </button>
-    </header>
+  <TitledDialog class="timetable" title="Choose a term" on.close={on.close()}>
     <p>
       "In these six, the class's steps are set so that you can win, whichever side you take. A Sleepy opponent is worth one star, a Sharp one two, and a Ruthless one three."
     </p>
@@ -52,5 +46,5 @@ pub view Timetable(just_saved: Text?, on.close) {
       </button>
     </div>
     <MyTerms just_saved={just_saved} on.close={on.close()}/>
-  </dialog.Dialog>
+  </TitledDialog>
 }

@@ -1,0 +1,15 @@
+// A dialog that's headed by its title and a button to close it.
+import icons { Icon }
+import widgets/dialog
+
+pub view TitledDialog(title: Str, on.close, children: view(), ...dialog) {
+  <dialog.Dialog aria-label={title} on.close={on.close()} ...>
+    <header>
+      <h2>{title}</h2>
+      <button class="ghost icon" aria-label="Close" on.click={on.close()}>
+        <Icon name={icons.x}/>
+      </button>
+    </header>
+    children()
+  </dialog.Dialog>
+}
