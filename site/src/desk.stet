@@ -170,6 +170,7 @@ view LastMove() {
   }
 }
 
+// Only the first click of a double click moves, since the next would take the other side's turn.
 view MoveButton(move: Move, ...button) {
   <button
     id={if hints.current == :play(move) { "hint" } else { none }}
@@ -179,7 +180,7 @@ view MoveButton(move: Move, ...button) {
     on.pointerleave={play.stop_considering(move)}
     on.focus={play.consider(move)}
     on.blur={play.stop_considering(move)}
-    on.click={turns.click(move, event.click_count)}
+    on.click={if event.click_count <= 1 { turns.make(move) }}
     ...
   >
     {wording.command(move)}

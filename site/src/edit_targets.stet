@@ -1,6 +1,6 @@
 // The buttons that lie over the editor's board, one for each change that the tool can make.
 import icons { Icon }
-import ./board { Outline }
+import ./board_button { BoardButton, CardReach, RouteGap, RouteReach, SignKnob }
 import ./calendar { Calendar, Route }
 import ./editing
 import ./edits { Edit, Tool }
@@ -15,38 +15,36 @@ pub view EditTargets(calendar: Calendar, tool: Tool, grid: Layout) {
   })
 
   for index, route in @routes key index {
-    if calendar.link(route) == :missing { <path class="gap" d={grid.path(route)}/> }
+    if calendar.link(route) == :missing { <RouteGap path={grid.path(route)}/> }
   }
 
   // A change's opposite takes its place in the list, and so keeps the focus.
   for index, change in @changes key index {
-    <g
+    removes = change is :rub_out(_) | :remove_date(_) | :remove_route(_)
+    <BoardButton
       class="edit-target"
-      transform="translate({place(change, @routes, grid).text()})"
-      role="button"
-      tabindex="0"
-      aria-label={wording.edit_command(change)}
-      on.click={if event.click_count <= 1 { editing.make(change) }}
-      on.keydown.enter={editing.make(change)}
-      on.keydown.space.prevent={editing.make(change)}
+      at={place(change, @routes, grid)}
+      label={wording.edit_command(change)}
+      on.press={editing.make(change)}
     >
       match change {
         :add_stop(_) => {
-          <Outline class="reach gap"/>
+          <CardReach is_gap={true}/>
           <Icon name={icons.plus} x="-10" y="-10" width="20" height="20"/>
         }
         :add_route(route) | :remove_route(route) => {
-          <circle class="reach" r={grid.reach(route, @routes)}/>
-          <Knob change={change}/>
+          <RouteReach radius={grid.reach(route, @routes)}/>
+          <SignKnob removes={removes}/>
         }
         else => {
-          <Outline class="reach"/>
-          <g transform="translate({4.0 - card_width / 2.0} {4.0 - card_height / 2.0})">
-            <Knob change={change}/>
-          </g>
+          <CardReach/>
+          <SignKnob
+            removes={removes}
+            transform="translate({4.0 - card_width / 2.0} {4.0 - card_height / 2.0})"
+          />
         }
       }
-    </g>
+    </BoardButton>
   }
 }
 
@@ -56,13 +54,4 @@ fn place(change: Edit, routes: [Route], grid: Layout) -> Point {
     :add_route(route) | :remove_route(route) => grid.handle(route, routes)
     :add_day | :remove_day => panic("no tool adds or removes a day")
   }
-}
-
-view Knob(change: Edit) {
-  live removes = change is :rub_out(_) | :remove_date(_) | :remove_route(_)
-
-  <g class="knob" class.removes={@removes}>
-    <circle r="11"/>
-    <path d={if @removes { "M -5 0 H 5" } else { "M -5 0 H 5 M 0 -5 V 5" }}/>
-  </g>
 }

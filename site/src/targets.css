@@ -1,17 +1,11 @@
-.target { cursor: pointer; outline: none; color: var(--sky); -webkit-tap-highlight-color: transparent }
 .target.refused { cursor: not-allowed; color: #8fa69d }
 
-.reach { fill: transparent }
-.gap { stroke: currentColor; stroke-width: 1.5; stroke-dasharray: 5 6; opacity: 0.5 }
 .fork { opacity: 0.7 }
-.knob { fill: var(--slate); stroke: currentColor; stroke-width: 1.5 }
-.pin path { stroke: currentColor; stroke-width: 2; stroke-linecap: round }
 
 /* The board previews the move, so its button gets out of the way. */
-.considered:not(.refused) :is(.fork, .pin, .knob, .tool) { opacity: 0 }
-.considered .reach, .target:focus-visible .reach { stroke: currentColor; stroke-width: 3; stroke-dasharray: 7 5; opacity: 1 }
+.considered:not(.refused) :is(.fork, :global(.knob)) { opacity: 0 }
 
-.hinted .reach { stroke: var(--gold); stroke-width: 4; stroke-dasharray: none; opacity: 1; animation: beckon 0.7s infinite alternate }
+.hinted :global(.reach) { stroke: var(--gold); stroke-width: 4; stroke-dasharray: none; opacity: 1; animation: beckon 0.7s infinite alternate }
 
 @keyframes beckon { to { scale: 1.15 } }
 

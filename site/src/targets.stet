@@ -1,6 +1,6 @@
 // The buttons that lie over the board, one for each move that can be made there.
 import icons { Icon }
-import ./board { Outline }
+import ./board_button { BoardButton, CardReach, Knob, RouteReach, SignKnob }
 import ./game { Game, Move }
 import ./hints
 import ./layout { Layout, Point, card_height, card_width }
@@ -16,24 +16,26 @@ pub view Targets(position: Game, grid: Layout) {
     is_allowed = position.refusal(move) is none
     match move {
       :add_date(spot) => <Target move={move} at={grid.center(spot)} is_allowed={is_allowed}>
-        <Outline class="reach"/>
-        if is_allowed { <Pin/> }
+        <CardReach/>
+        if is_allowed {
+          <SignKnob transform="translate({card_width / 2.0 - 4.0} {4.0 - card_height / 2.0})"/>
+        }
       </Target>
       :add_fork(spot) => <Target move={move} at={grid.center(spot)} is_allowed={is_allowed}>
-        <Outline class="reach gap"/>
+        <CardReach is_gap={true}/>
         <Icon class="fork" name={icons.split} x="-10" y="-10" width="20" height="20"/>
       </Target>
       :close(route) => <Target move={move} at={grid.handle(route, @routes)} is_allowed={is_allowed}>
-        <circle class="reach" r={grid.reach(route, @routes)}/>
-        <circle class="knob" r="12.5"/>
-        <Icon
-          class="tool"
-          name={if is_allowed { icons.scissors } else { icons.lock }}
-          x="-7.5"
-          y="-7.5"
-          width="15"
-          height="15"
-        />
+        <RouteReach radius={grid.reach(route, @routes)}/>
+        <Knob radius={12.5}>
+          <Icon
+            name={if is_allowed { icons.scissors } else { icons.lock }}
+            x="-7.5"
+            y="-7.5"
+            width="15"
+            height="15"
+          />
+        </Knob>
       </Target>
       else => {}
     }
@@ -51,33 +53,22 @@ fn is_offered(position: Game, move: Move) -> Bool {
 }
 
 view Target(move: Move, at: Point, is_allowed: Bool, children: view()) {
-  <g
+  <BoardButton
+    at={at}
+    label={wording.command(move)}
     id={if hints.current == :play(move) { "hint" } else { none }}
     class="target"
     class.refused={not is_allowed}
     class.hinted={hints.current == :play(move)}
     class.considered={play.considered == move}
-    transform="translate({at.text()})"
-    role="button"
-    tabindex="0"
-    aria-label={wording.command(move)}
     on.pointerenter={play.consider(move)}
     on.pointerleave={play.stop_considering(move)}
     on.focus={play.consider(move)}
     on.blur={play.stop_considering(move)}
-    on.click={turns.click(move, event.click_count)}
-    on.keydown.enter={turns.make(move)}
-    on.keydown.space.prevent={turns.make(move)}
+    on.press={turns.make(move)}
   >
     children()
-  </g>
-}
-
-view Pin() {
-  <g class="pin" transform="translate({card_width / 2.0 - 4.0} {4.0 - card_height / 2.0})">
-    <circle class="knob" r="11"/>
-    <path d="M -5 0 H 5 M 0 -5 V 5"/>
-  </g>
+  </BoardButton>
 }
 
 // Draws the eye to where a move was made.

@@ -38,11 +38,6 @@ pub fn make(move: Move) {
   if play.current.refusal(move) is none { play.add(move) }
 }
 
-// Only the first click of a double click moves, since the next would take the other side's turn.
-pub fn click(move: Move, clicks_in_a_row: Int) {
-  if clicks_in_a_row <= 1 { make(move) }
-}
-
 pub fn ask_for_hint() {
   if not @is_persons_turn { return }
   play.drop_preview()
