@@ -1,3 +1,4 @@
+import browser
 import icons { Icon }
 import site
 import widgets/dialog
@@ -13,6 +14,7 @@ import ./editor { Editor }
 import ./help { Help }
 import ./keys
 import ./link_opener { LinkOpener }
+import ./move_controls
 import ./new_game
 import ./new_game_question { NewGameQuestion }
 import ./notebook { Notebook }
@@ -86,7 +88,7 @@ view Page() {
       />
     } else {
       <main>
-        <div class="front">
+        <div class="front" on.mount={move_controls.preview_moves_in(element)}>
           <Scoreboard/>
           <Blackboard/>
           <Desk/>

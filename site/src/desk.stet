@@ -4,6 +4,7 @@ import ./desk_frame { DeskFrame, Spacer, Thinking }
 import ./game { Move }
 import ./hearing { Hearing }
 import ./hints
+import ./move_controls
 import ./new_game
 import ./play
 import ./playback
@@ -173,13 +174,10 @@ view LastMove() {
 // Only the first click of a double click moves, since the next would take the other side's turn.
 view MoveButton(move: Move, ...button) {
   <button
-    id={if hints.current == :play(move) { "hint" } else { none }}
-    class.hinted={hints.current == :play(move)}
+    id={move_controls.id_for(move)}
+    class.hinted={move_controls.is_hinted(move)}
     disabled={play.current.refusal(move) is not none}
-    on.pointerenter={play.consider(move)}
-    on.pointerleave={play.stop_considering(move)}
-    on.focus={play.consider(move)}
-    on.blur={play.stop_considering(move)}
+    data-move={wording.command(move)}
     on.click={if event.click_count <= 1 { turns.make(move) }}
     ...
   >

@@ -1,6 +1,8 @@
 // These are about what a preview shows. That it moves nothing is in desk.tests.
 import test_tabs { css }
-import ./page_helpers { caption, cards, figures, has_route, numbers, open_for_two }
+import ./page_helpers {
+  at_rest, caption, cards, click_each, figures, has_route, numbers, open_for_two,
+}
 
 with test_tabs
 
@@ -37,4 +39,20 @@ test "the keyboard previews a step before it's bought, as the pointer does" {
     == "The longest run would stay at 4 dates. Against 3 steps, 1 date would survive."
   tab.focus("Hint")
   expect cards(tab, "safe") == ["Math", "Zoo", "Drama"]
+}
+
+test "the desk's buttons and the board's preview alike, for the pointer and for the focus" {
+  tab = open_for_two()
+  click_each(tab, ["Put a date on Math (Mon 1)", "Buy a step", "Pass"])
+  before = at_rest(tab)
+  move = each("Pass", "Close Math to Zoo")
+  tab.hover(move)
+  by_pointer = tab.screen()
+  expect caption(tab)[0] == move
+  tab.hover(css("h1"))
+  expect tab.screen() == before[0]
+  tab.focus(move)
+  expect tab.screen() == by_pointer
+  tab.focus("Hint")
+  expect caption(tab)[0] == "Your move, Class"
 }

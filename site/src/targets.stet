@@ -2,8 +2,8 @@
 import icons { Icon }
 import ./board_button { BoardButton, CardReach, Knob, RouteReach, SignKnob }
 import ./game { Game, Move }
-import ./hints
 import ./layout { Layout, Point, card_height, card_width }
+import ./move_controls
 import ./play
 import ./turns
 import ./wording
@@ -56,15 +56,12 @@ view Target(move: Move, at: Point, is_allowed: Bool, children: view()) {
   <BoardButton
     at={at}
     label={wording.command(move)}
-    id={if hints.current == :play(move) { "hint" } else { none }}
+    id={move_controls.id_for(move)}
     class="target"
     class.refused={not is_allowed}
-    class.hinted={hints.current == :play(move)}
+    class.hinted={move_controls.is_hinted(move)}
     class.considered={play.considered == move}
-    on.pointerenter={play.consider(move)}
-    on.pointerleave={play.stop_considering(move)}
-    on.focus={play.consider(move)}
-    on.blur={play.stop_considering(move)}
+    data-move={wording.command(move)}
     on.press={turns.make(move)}
   >
     children()
