@@ -21,4 +21,4 @@ pub fn save_choices(chosen: Setup) {
 
 pub fn save_win(win: Win) { @progress_slot.change(it => it.add(win)) }
 
-pub fn save_game(game: Sitting) { @game_slot.set(game) }
+pub fn save_game(take game: Sitting) { @game_slot.set(game) }
