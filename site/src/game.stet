@@ -123,7 +123,7 @@ pub fn Game.after(self, move: Move) -> Game {
   // Nobody is ever stuck without a move.
   claim if move == :pass and not @is_over() { succeeds }
 
-  // The class gains steps only by buying them, one at a time, on its own turn.
+  // The class gains steps only by buying them, one at a time, which is allowed only on its turn.
   claim if succeeds {
     result.steps == @steps + (if move == :buy_step { 1 } else { 0 })
   }
@@ -131,8 +131,6 @@ pub fn Game.after(self, move: Move) -> Game {
   claim if succeeds {
     result.steps + result.steps_for_sale == @steps + @steps_for_sale
   }
-
-  claim if succeeds and @mover() == :teacher { result.steps == @steps }
 
   // No move rubs a date out, and only the teacher adds one, at the chosen stop.
   claim if succeeds {

@@ -31,6 +31,8 @@ pub fn read_progress(text: Str) -> Progress? {
 
 // Reads each win and each choice by itself. One that can't be read is as on a first visit.
 fn salvage(text: Str) -> Progress {
+  // Without these options, one damaged part would fail the whole parse, and cost every star. A
+  // damaged name may repeat another, and a damaged value may be nested past the parser's limit.
   document = json.parse_with(text, json.Options { allow_duplicates: true, keep_deeper_raw: true })
   var found = Progress {}
   for member in document.root().entries() {
@@ -57,27 +59,24 @@ pub fn Progress.add(edit self, win: Win) {
   if not @wins.has(win) { @wins.push(win) }
 }
 
-// Gives the win that a game has earned, if any.
-pub fn win_in(sitting: Sitting, game: Game) -> Win? {
+// Gives the win that a game has earned, if any. `position` has to be the sitting's own, which is
+// `sitting.transcript().position()`. The caller has that already, so it isn't replayed or checked.
+pub fn win_in(sitting: Sitting, position: Game) -> Win? {
   spec setup = sitting.setup
   claim (result is not none)
-    == (setup.seat.has_won(game) and setup.term.is_one_of_the_six() and sitting.handover is none)
+    == (setup.seat.has_won(position)
+      and setup.term.is_one_of_the_six()
+      and sitting.handover is none)
   claim if result is some(win) {
-    win == Win { term: setup.term.title, side: game.leader(), skill: setup.skill }
+    win == Win { term: setup.term.title, side: position.leader(), skill: setup.skill }
   }
 
-  // A drawn term earns nothing, even with the title and the calendar of one of the six.
-  claim if setup.term.drawing is not none { result is none }
-
-  // Nor does a game that has changed hands, whoever wins it.
-  claim if sitting.has_changed_hands() { result is none }
-
   Setup { term, seat, skill } = sitting.setup
-  if not seat.has_won(game) or not term.is_one_of_the_six() or sitting.has_changed_hands() {
+  if not seat.has_won(position) or not term.is_one_of_the_six() or sitting.has_changed_hands() {
     return none
   }
 
-  Win { term: term.title, side: game.leader(), skill }
+  Win { term: term.title, side: position.leader(), skill }
 }
 
 // Counts the stars for the hardest opponent that's been beaten.

@@ -5,6 +5,8 @@ import ./play
 import ./playback
 
 pub view Tips() {
+  // Tooltips has no way to close a tip. But this is its key, so a new edition starts it afresh,
+  // with no tip showing.
   var edition = 0
 
   task drop_stale_tip {
