@@ -1,5 +1,7 @@
 import test_tabs { css, open_blank_tab, open_tab, wait }
-import ./page_helpers { cards, click_each, has_route, numbers, open_for_two }
+import ./page_helpers {
+  caption, cards, click_each, date_math, figures, has_route, numbers, open_for_two, stars, written,
+}
 
 with test_tabs
 
@@ -11,6 +13,18 @@ test "the first board numbers each date by the step at which it falls" {
   expect cards(tab, "stop") == ["Math", "Pottery", "Chess", "Poetry"]
   expect tab.count(css(".route")) == 10
   expect has_route(tab, "Museum to Poetry", "longest")
+}
+
+test "the first game in README.md goes as it says" {
+  tab = open_tab("/")
+  date_math(tab)
+  expect numbers(tab)[0] == "Math 4" and figures(tab)[3] == "The class has 3 steps"
+  tab.click("Pass")
+  wait(30s)
+  expect has_route(tab, "Math to Zoo", "closed")
+  expect written(tab, ".ruled-out") == ["Physics", "Band", "Drama"]
+    and cards(tab, "surprise") == ["Math"]
+  expect caption(tab)[0] == "Surprise! You win" and stars(tab) == ["The First Week, Teacher: 2"]
 }
 
 test "on a phone the term runs down the page, nothing overflows, and a tap makes a move" {
